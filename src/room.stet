@@ -1,0 +1,273 @@
+// The room once time is running, and what happens when one thing arrives somewhere.
+import ./arrangement { Arrangement }
+import ./cast { Figure, Prop, Tick }
+import ./flight { Cargo, Flight, Reflex, heading, reflex }
+
+// What the evening can do to a person.
+pub type Mark = soaked | alight | singed | gravy | caked | bruised | pinched
+
+pub type Cake = whole | flambeed | ruined
+
+// Why something set off after time resumed.
+pub type Impulse = startled | batted | knocked | shoved
+
+// One consequence of an arrival. Those that name nobody are about the arrival's cargo and target.
+pub type Incident =
+  | launched(Impulse, Flight)
+  | intercepted(Flight)
+  | caught
+  | served  // It landed on the tray, which was then put down.
+  | ring_put_on
+  | struck
+  | doused
+  | fizzled
+  | missed
+  | collided(Prop)
+  | sunk
+  | gong_rung
+  | left_to_dog
+  | cake_lit
+  | cake_decorated
+  | cake_squashed
+  | toppled
+  | wedged
+  | cake_delivered
+  | stolen(Prop)
+  | pounced
+  | accepted
+  | refused
+
+pub type Room {
+  hands: List<(Figure, Prop)>,
+  reflexes: List<Reflex>,
+  pub readonly marks: List<(Figure, Mark)> = [],
+  pub readonly cake: Cake = :whole,
+
+  // What each person has safely put down or put on.
+  kept: List<(Figure, Prop)> = [],
+  pub readonly engaged_to: List<Figure> = [],
+}
+
+pub fn Room.new(arrangement: Arrangement) -> Room {
+  var hands = List<(Figure, Prop)>()
+  for prop in Prop.all {
+    holder = arrangement.holder(prop)
+    if heading(arrangement, holder)?.cargo != :thrown(prop) { hands.push((holder, prop)) }
+  }
+
+  Room { hands, reflexes: Figure.all.filter_map(figure => reflex(arrangement, figure)) }
+}
+
+pub fn Room.has(self, figure: Figure, prop: Prop) -> Bool {
+  @hands.has((figure, prop)) or @kept.has((figure, prop))
+}
+
+pub fn Room.is_marked(self, figure: Figure) -> Bool {
+  @marks.any(((marked, _)) => marked == figure)
+}
+
+fn Room.held_by(self, figure: Figure) -> Prop? {
+  @hands.first_where(((holder, _)) => holder == figure)?.1
+}
+
+fn Room.empty_hands(edit self, figure: Figure) { @hands.retain(((holder, _)) => holder != figure) }
+
+// Uses up a figure's reflex to send something on its way, if it still has one.
+fn Room.launch(edit self, source: Figure, cargo: Cargo, now: Tick) -> Flight? {
+  target = @reflexes.remove(try @reflexes.find_where(each => each.figure == source)).target
+  Flight { source, cargo, target, due: now + cargo.travel_time() }
+}
+
+table mark_left_by(prop: Prop) -> Mark? {
+  :tureen                    => :soaked
+  :crepe                     => :alight
+  :chop                      => :gravy
+  :lobster                   => :pinched
+  :violin or :tray           => :bruised
+  :cork or :ring or :bouquet => none
+}
+
+fn is_mouthful(prop: Prop) -> Bool { prop is :chop | :ring | :cork }
+
+// The journey that a figure is still part of, and that disturbing it would cut short. What a person
+// has thrown is out of their hands, and flies on whatever happens to them.
+fn unfinished_journey(pending: [Flight], figure: Figure) -> Flight? {
+  pending.first_where(flight => flight.source == figure and flight.cargo is not :thrown(_))
+}
+
+fn interruption(pending: [Flight], figure: Figure) -> List<Incident> {
+  if unfinished_journey(pending, figure) is some(flight) { [:intercepted(flight)] } else { [] }
+}
+
+// A startled person throws whatever they're holding.
+fn Room.startle(edit self, figure: Figure, now: Tick, pending: [Flight]) -> List<Incident> {
+  prop = @held_by(figure) else return []
+  flight = @launch(figure, :thrown(prop), now) else return []
+  @empty_hands(figure)
+  interruption(pending, figure) + [:launched(:startled, flight)]
+}
+
+fn Room.ring_gong(edit self, now: Tick, pending: [Flight]) -> List<Incident> {
+  var incidents: List<Incident> = [:gong_rung]
+  for figure in Figure.all { incidents += @startle(figure, now, pending) }
+  incidents
+}
+
+// Soup puts out a fire, whichever of the two comes first.
+fn Room.strike(edit self, person: Figure, prop: Prop) -> List<Incident> {
+  mark = mark_left_by(prop) else return [:struck]
+  if mark == :alight and @marks.has((person, :soaked)) { return [:fizzled] }
+  @marks.push((person, mark))
+  if mark == :soaked and @marks.find((person, :alight)) is some(at) {
+    @marks[at] = (person, :singed)
+    return [:struck, :doused]
+  }
+
+  [:struck]
+}
+
+fn Room.engage(edit self, person: Figure, token: Prop) {
+  @engaged_to.push_unique(person)
+  @kept.push((person, token))
+}
+
+// Empty hands catch a thing, the tray receives it and the violin bats it on. Anyone else is hit.
+fn Room.reach_person(
+  edit self,
+  person: Figure,
+  prop: Prop,
+  now: Tick,
+  pending: [Flight],
+) -> List<Incident> {
+  // The Colonel can't catch while he's tipping, and any blow rocks him upright.
+  if person == :colonel and unfinished_journey(pending, person) is some(fall) {
+    return @strike(person, prop) + [:intercepted(fall)]
+  }
+
+  // Beatrice doesn't wait to be asked.
+  is_proposal = person == :beatrice and prop == :ring
+  match @held_by(person) {
+    none if is_proposal => {
+      @engage(person, prop)
+      [:caught, :ring_put_on]
+    }
+    none => {
+      @hands.push((person, prop))
+      [:caught]
+    }
+    some(:tray) => {
+      @empty_hands(person)
+      @kept += [(person, :tray), (person, prop)]
+      if is_proposal { @engaged_to.push_unique(person) }
+      var incidents: List<Incident> = [:served]
+      if is_proposal { incidents.push(:ring_put_on) }
+      incidents + interruption(pending, person)
+    }
+    some(held) => {
+      if held == :violin and @launch(person, :thrown(prop), now) is some(flight) {
+        return [Incident.launched(:batted, flight)] + interruption(pending, person)
+      }
+
+      blow = @strike(person, prop)
+      blow + @startle(person, now, pending)
+    }
+  }
+}
+
+fn Room.reach_midair(edit self, now: Tick, pending: [Flight]) -> List<Incident> {
+  passing = pending.first_where(flight => flight.source == :midair) else return [:missed]
+  :thrown(prop) = passing.cargo else panic("only props fly through midair")
+
+  // If it's been knocked once already, it's on its way down.
+  falling = @launch(:midair, passing.cargo, now) else return [:missed]
+  [:collided(prop), :intercepted(passing), :launched(:knocked, falling)]
+}
+
+fn Room.reach_cake(edit self, prop: Prop) -> Incident {
+  if @cake == :ruined { return :cake_squashed }
+  match prop {
+    :cork | :ring | :bouquet => :cake_decorated
+    :crepe => {
+      @cake = :flambeed
+      :cake_lit
+    }
+    :tureen | :lobster | :chop | :violin | :tray => {
+      @cake = :ruined
+      :cake_squashed
+    }
+  }
+}
+
+fn Room.receive(
+  edit self,
+  target: Figure,
+  prop: Prop,
+  now: Tick,
+  pending: [Flight],
+) -> List<Incident> {
+  match target {
+    :midair => @reach_midair(now, pending)
+    :dog => [Incident.left_to_dog] + interruption(pending, target)
+    :trolley => [@reach_cake(prop)]
+    :tank => [:sunk]
+    :gong => @ring_gong(now, pending)
+    :bottle => panic("nothing can be aimed at the bottle")
+    :edwin | :beatrice | :aunt | :colonel | :critic | :violinist | :chef | :head_waiter =>
+      @reach_person(target, prop, now, pending)
+  }
+}
+
+fn Room.topple_colonel(edit self, target: Figure, now: Tick, pending: [Flight]) -> List<Incident> {
+  @marks.push((:colonel, :bruised))
+  var incidents: List<Incident> = [:toppled]
+  match target {
+    :trolley => if @launch(:trolley, :trolley, now) is some(roll) {
+      incidents.push(:launched(:shoved, roll))
+    }
+    :tank => @marks.push((:colonel, :soaked))
+    :gong => incidents += @ring_gong(now, pending)
+    else => panic("the chair can only fall on furniture")
+  }
+
+  incidents
+}
+
+// Nobody can catch a trolley, but it can prop up a chair.
+fn Room.stop_trolley(edit self, person: Figure, now: Tick, pending: [Flight]) -> List<Incident> {
+  if person == :colonel and unfinished_journey(pending, person) is some(fall) {
+    return [:wedged, :intercepted(fall)]
+  }
+
+  @cake = :ruined
+  @marks.push((person, :caked))
+  [Incident.cake_delivered] + @startle(person, now, pending)
+}
+
+fn Room.land_dog(edit self, person: Figure, now: Tick, pending: [Flight]) -> List<Incident> {
+  held = @held_by(person) else return [:caught]
+  if not is_mouthful(held) { return [Incident.pounced] + @startle(person, now, pending) }
+  @empty_hands(person)
+  [Incident.stolen(held)] + interruption(pending, person)
+}
+
+// Anyone will have Edwin, with any token, unless they're in no state to be asked.
+fn Room.propose(edit self, person: Figure, token: Prop) -> List<Incident> {
+  if @is_marked(person) { return [:refused] }
+  @empty_hands(:edwin)
+  @engage(person, token)
+  if @held_by(person) != :ring { return [:accepted] }
+  @empty_hands(person)
+  @engage(person, :ring)
+  [:accepted, :ring_put_on]
+}
+
+// What happens when a flight arrives, in order. `pending` is everything else that's on its way.
+pub fn Room.arrive(edit self, flight: Flight, pending: [Flight]) -> List<Incident> {
+  match flight.cargo {
+    :thrown(prop) => @receive(flight.target, prop, flight.due, pending)
+    :offered(token) => @propose(flight.target, token)
+    :colonel => @topple_colonel(flight.target, flight.due, pending)
+    :dog => @land_dog(flight.target, flight.due, pending)
+    :trolley => @stop_trolley(flight.target, flight.due, pending)
+  }
+}
