@@ -37,6 +37,10 @@ pub type Incident =
   | accepted
   | refused
 
+pub fn Incident.launch(self) -> Flight? {
+  if self is :launched(_, flight) { flight } else { none }
+}
+
 pub type Room {
   hands: List<(Figure, Prop)>,
   reflexes: List<Reflex>,
