@@ -37,13 +37,35 @@ pub type Incident =
   | accepted
   | refused
 
-pub fn Incident.launch(self) -> Flight? {
-  if self is :launched(_, flight) { flight } else { none }
+pub fn launched_flights(incidents: [Incident]) -> List<Flight> {
+  claim result.size == launches(incidents)
+  claim every now: Tick {
+    if launches_after(now, incidents) {
+      every flight in result { flight.due > now }
+    }
+  }
+
+  var flights = List<Flight>()
+  for incident in incidents {
+    if incident is :launched(_, flight) { flights.push(flight) }
+  }
+
+  flights
+}
+
+spec fn launches(incidents: [Incident]) -> Int {
+  incidents.count(incident => incident is :launched(_, _))
+}
+
+spec fn launches_after(now: Tick, incidents: [Incident]) -> Bool {
+  every incident in incidents {
+    if incident is :launched(_, flight) { flight.due > now }
+  }
 }
 
 pub type Room {
   hands: List<(Figure, Prop)>,
-  reflexes: List<Reflex>,
+  pub readonly reflexes: List<Reflex>,
   pub readonly marks: List<(Figure, Mark)> = [],
   pub readonly cake: Cake = :whole,
 
@@ -105,6 +127,9 @@ fn interruption(pending: [Flight], figure: Figure) -> List<Incident> {
 
 // A startled person throws whatever they're holding.
 fn Room.startle(edit self, figure: Figure, now: Tick, pending: [Flight]) -> List<Incident> {
+  claim launches(result) + @reflexes.size <= old @reflexes.size
+  claim launches_after(now, result)
+
   prop = @held_by(figure) else return []
   flight = @launch(figure, :thrown(prop), now) else return []
   @empty_hands(figure)
@@ -112,8 +137,17 @@ fn Room.startle(edit self, figure: Figure, now: Tick, pending: [Flight]) -> List
 }
 
 fn Room.ring_gong(edit self, now: Tick, pending: [Flight]) -> List<Incident> {
+  claim launches(result) + @reflexes.size <= old @reflexes.size
+  claim launches_after(now, result)
+
   var incidents: List<Incident> = [:gong_rung]
-  for figure in Figure.all { incidents += @startle(figure, now, pending) }
+  for figure in Figure.all {
+    invariant launches(incidents) + @reflexes.size <= old @reflexes.size
+    invariant launches_after(now, incidents)
+
+    incidents += @startle(figure, now, pending)
+  }
+
   incidents
 }
 
@@ -267,6 +301,9 @@ fn Room.propose(edit self, person: Figure, token: Prop) -> List<Incident> {
 
 // What happens when a flight arrives, in order. `pending` is everything else that's on its way.
 pub fn Room.arrive(edit self, flight: Flight, pending: [Flight]) -> List<Incident> {
+  claim launches(result) + @reflexes.size <= old @reflexes.size
+  claim launches_after(flight.due, result)
+
   match flight.cargo {
     :thrown(prop) => @receive(flight.target, prop, flight.due, pending)
     :offered(token) => @propose(flight.target, token)
