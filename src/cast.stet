@@ -44,9 +44,9 @@ pub const prop_count = 9
 pub fn Figure.aims(self) -> List<Figure> {
   match self {
     :midair => [:beatrice, :critic, :aunt, :dog]
-    :bottle => [:violinist, :colonel, :gong, :midair]
+    :bottle => [:violinist, :colonel, :dog, :gong, :midair]
     :edwin => [:beatrice, :aunt, :critic]
-    :beatrice => [:violinist, :colonel, :edwin]
+    :beatrice => [:colonel, :violinist, :edwin]
     :aunt => [:edwin, :tank, :beatrice]
     :colonel => [:trolley, :tank, :gong]
     :critic => [:head_waiter, :dog, :colonel]

@@ -1,5 +1,4 @@
 import ./arrangement { Adjustment }
-import ./cast { Prop }
 import ./helpers { arranged, attempted }
 
 fn arrivals(adjustments: [Adjustment]) -> List<Text> {
@@ -9,15 +8,13 @@ fn arrivals(adjustments: [Adjustment]) -> List<Text> {
 test "left alone, the disaster takes just under a second" {
   expect arrivals([]) == [
     "12 violinist", "32 chef", "38 trolley", "52 aunt", "56 beatrice", "66 critic", "68 critic",
-    "72 edwin", "76 violinist", "92 tank",
+    "72 edwin", "76 colonel", "92 tank",
   ]
 }
 
 test "an intercepted thing never arrives" {
-  expect arrivals([:turn(:bottle, :colonel)]) == [
-    "12 colonel", "56 beatrice", "66 critic", "76 violinist", "90 beatrice", "96 chef", "116 aunt",
-    "136 edwin", "156 tank",
-  ]
+  expect arrivals([:turn(:bottle, :colonel)])
+    == ["12 colonel", "56 beatrice", "66 critic", "76 colonel", "90 beatrice"]
 }
 
 test "of two things that arrive together, the one that set off first is first" {

@@ -182,6 +182,12 @@ fn Room.reach_person(
     return @strike(person, prop) + [:intercepted(fall)]
   }
 
+  // Someone who's on fire is too busy to do anything about it.
+  if @marks.has((person, :alight)) {
+    blow = @strike(person, prop)
+    return blow + @startle(person, now, pending)
+  }
+
   // Beatrice doesn't wait to be asked.
   is_proposal = person == :beatrice and prop == :ring
   match @held_by(person) {

@@ -15,7 +15,7 @@ fn found_heading(figure: Figure) -> Flight {
 test "full hands are hit and throw what they hold, and then they're free to catch" {
   var room = Room(Arrangement.as_found())
   expect room.arrive(throw(:cork, :beatrice), [])
-    == [:struck, :launched(:startled, rebound(:beatrice, :bouquet, :violinist))]
+    == [:struck, :launched(:startled, rebound(:beatrice, :bouquet, :colonel))]
   expect room.arrive(throw(:tureen, :beatrice), []) == [:caught]
 
   // Nobody throws twice.
@@ -34,10 +34,9 @@ test "the violin bats once, and the tray receives once" {
 
 test "soup and fire cancel in either order" {
   var first = Room(Arrangement.as_found()), second = Room(Arrangement.as_found())
-  _ = first.arrive(throw(:crepe, :violinist), [])  // This one is batted away.
-  _ = first.arrive(throw(:crepe, :violinist), [])
-  expect first.arrive(throw(:tureen, :violinist), []) == [:struck, :doused]
-  expect first.marks == [(:violinist, :singed), (:violinist, :soaked)]
+  _ = first.arrive(throw(:crepe, :aunt), [])
+  expect first.arrive(throw(:tureen, :aunt), []) == [:struck, :doused]
+  expect first.marks == [(:aunt, :singed), (:aunt, :soaked)]
 
   _ = second.arrive(throw(:tureen, :aunt), [])
   expect second.arrive(throw(:cork, :aunt), []) == [:caught]
