@@ -19,7 +19,7 @@ pub table Figure | title: Str                | is_person: Bool {
   head_waiter    | "the head waiter"         | true
   dog            | "the Pekingese"           | false
   trolley        | "the cake trolley"        | false
-  tank           | "the lobster tank"        | false
+  tank           | "the aquarium"            | false
   gong           | "the dinner gong"         | false
 }
 

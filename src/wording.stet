@@ -1,0 +1,45 @@
+// The words that the story and the descriptions share.
+import ./cast { Figure, Tick }
+import ./flight { Cargo }
+
+pub data Pronouns { they: Str, them: Str, their: Str }
+
+pub fn pronouns(figure: Figure) -> Pronouns {
+  match figure {
+    :beatrice | :aunt | :critic => Pronouns { they: "she", them: "her", their: "her" }
+    :edwin | :colonel | :violinist | :chef | :head_waiter | :dog => Pronouns {
+      they: "he",
+      them: "him",
+      their: "his",
+    }
+    :midair | :bottle | :trolley | :tank | :gong => Pronouns {
+      they: "it",
+      them: "it",
+      their: "its",
+    }
+  }
+}
+
+pub fn cargo_title(cargo: Cargo) -> Text {
+  match cargo {
+    :thrown(prop) | :offered(prop) => prop.title
+    :colonel => Figure.colonel.title
+    :dog => Figure.dog.title
+    :trolley => Figure.trolley.title
+  }
+}
+
+// The phrase has to begin with an ASCII letter, as all the titles do.
+pub fn capitalized(phrase: Str) -> Text { phrase[..1].upper_ascii() + phrase[1..] }
+
+pub fn seconds(time: Tick) -> Text { "{time / 100}.{(time % 100).zero_pad(2)} seconds" }
+
+// Joins phrases as in "a, b and c".
+pub fn listed(phrases: [Text], conjunction: Str = "and") -> Text {
+  if phrases.size <= 1 { return phrases.join("") }
+  "{phrases[..phrases.size - 1].join(", ")} {conjunction} {phrases[phrases.size - 1]}"
+}
+
+expect capitalized("the crêpe") == "The crêpe"
+expect seconds(6) == "0.06 seconds" and seconds(135) == "1.35 seconds"
+expect listed(["a"]) == "a" and listed(["a", "b", "c"], "or") == "a, b or c"
