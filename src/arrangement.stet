@@ -119,3 +119,19 @@ pub fn Arrangement.adjusted(self, adjustment: Adjustment) -> Arrangement {
   if next.changes().size > max_adjustments { fail Refusal.too_many }
   next
 }
+
+// Two adjustments overlap if they turn the same figure, nudge the same figure or swap the same
+// thing.
+spec fn overlap(first: Adjustment, second: Adjustment) -> Bool {
+  match (first, second) {
+    (:turn(one, _), :turn(other, _)) | (:nudge(one, _), :nudge(other, _)) => one == other
+    (:swap(a, b), :swap(c, d)) => a == c or a == d or b == c or b == d
+    else => false
+  }
+}
+
+pub proof fn order_is_ignored(start: Arrangement, first: Adjustment, second: Adjustment) {
+  require not overlap(first, second)
+
+  claim start.with_change(first).with_change(second) == start.with_change(second).with_change(first)
+}
