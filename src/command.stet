@@ -1,0 +1,156 @@
+// Reads a line that the player typed.
+import unicode
+import ./arrangement { Nudge }
+import ./cast { Figure, Prop }
+import ./place { Direction, Place }
+
+pub type Noun = figure(Figure) | prop(Prop) | place(Place) | waiter
+
+pub type Command =
+  | look
+  | map
+  | step(Direction)
+  | go(Noun)
+  | examine(Noun)
+  | turn(Noun, toward: Noun?)
+  | nudge(Noun, Nudge)
+  | swap(Noun, Noun)
+  | undo
+  | reset
+  | resume
+  | help
+  | quit
+
+// `usage` holds an example of how the verb is used.
+pub type Confusion = blank | unknown_verb | unknown_noun | usage(Text)
+
+const punctuation = ascii_set(".,!;")
+
+table noun_for(word: Str) -> Noun? {
+  "tureen" or "soup"                           => :prop(:tureen)
+  "cork"                                       => :prop(:cork)
+  "ring"                                       => :prop(:ring)
+  "bouquet" or "roses" or "flowers"            => :prop(:bouquet)
+  "lobster"                                    => :prop(:lobster)
+  "chop" or "lamb"                             => :prop(:chop)
+  "violin" or "fiddle"                         => :prop(:violin)
+  "crêpe" or "crepe" or "pancake" or "suzette" => :prop(:crepe)
+  "tray"                                       => :prop(:tray)
+  "air" or "midair"                            => :figure(:midair)
+  "bottle" or "champagne"                      => :figure(:bottle)
+  "edwin" or "suitor"                          => :figure(:edwin)
+  "beatrice"                                   => :figure(:beatrice)
+  "aunt" or "augusta"                          => :figure(:aunt)
+  "colonel" or "colonel's" or "chair"          => :figure(:colonel)
+  "critic"                                     => :figure(:critic)
+  "violinist" or "musician"                    => :figure(:violinist)
+  "chef" or "cook"                             => :figure(:chef)
+  "head" or "waiter" or "headwaiter"           => :figure(:head_waiter)
+  "dog" or "pekingese" or "peke" or "bismarck" => :figure(:dog)
+  "trolley" or "cake"                          => :figure(:trolley)
+  "aquarium" or "tank"                         => :figure(:tank)
+  "gong"                                       => :figure(:gong)
+  "alcove"                                     => :place(:alcove)
+  "bandstand"                                  => :place(:bandstand)
+  "four" or "4"                                => :place(:table_four)
+  "six" or "6"                                 => :place(:table_six)
+  "nine" or "9"                                => :place(:table_nine)
+  "two" or "2"                                 => :place(:table_two)
+  "kitchen" or "door"                          => :place(:kitchen_door)
+  "aisle"                                      => :place(:aisle)
+  "bar"                                        => :place(:bar)
+  "me" or "myself" or "self"                   => :waiter
+  else                                         => none
+}
+
+table direction_for(word: Str) -> Direction? {
+  "north" or "n" => :north
+  "east" or "e"  => :east
+  "south" or "s" => :south
+  "west" or "w"  => :west
+  else           => none
+}
+
+fn is_filler(word: Str) -> Bool { word is "the" | "a" | "table" | "dinner" | "please" }
+
+// The last word decides, so "lobster tank" is the tank, but every word has to be known.
+fn parse_noun(words: [Text], example: Str) -> Noun {
+  if words.join(" ") == "air above aisle" { return :figure(:midair) }
+  last = words.last() else fail Confusion.usage(example)
+  if words.all(word => noun_for(word) is not none) and noun_for(last) is some(noun) { return noun }
+  if noun_for(words[0]) is not none { fail Confusion.usage(example) }
+  fail Confusion.unknown_noun
+}
+
+fn without_leading(words: [Text], word: Str) -> [Text] {
+  if words.first() == word { words[1..] } else { words }
+}
+
+fn parse_go(words: [Text]) -> Command {
+  if words is [word] and direction_for(word) is some(direction) { return :step(direction) }
+  :go(parse_noun(without_leading(words, "to"), "go to table nine"))
+}
+
+fn parse_turn(words: [Text]) -> Command {
+  example = "turn the cork toward the gong"
+  at = words.find_where(word => word is "toward" | "towards" | "to" | "at")
+    else return :turn(parse_noun(words, example), none)
+  :turn(parse_noun(words[..at], example), parse_noun(words[at + 1..], example))
+}
+
+fn parse_nudge(words: [Text], unless_stated: Nudge) -> Command {
+  example = "nudge the dog forward"
+  last = words.last() else fail Confusion.usage(example)
+  nudge: Nudge = match last {
+    "back" | "backward" | "backwards" => :back
+    "forward" | "forwards" | "on" => :forward
+    else => return :nudge(parse_noun(words, example), unless_stated)
+  }
+
+  :nudge(parse_noun(words[..words.size - 1], example), nudge)
+}
+
+fn parse_swap(words: [Text]) -> Command {
+  example = "swap the ring with the cork"
+  if words.find_where(word => word is "with" | "and" | "for") is some(at) {
+    return :swap(parse_noun(words[..at], example), parse_noun(words[at + 1..], example))
+  }
+
+  if words.size != 2 { fail Confusion.usage(example) }
+  :swap(parse_noun(words[..1], example), parse_noun(words[1..], example))
+}
+
+table bare_command(phrase: Str) -> Command? {
+  "look" or "l" or "look around"              => :look
+  "map" or "m"                                => :map
+  "undo" or "u"                               => :undo
+  "reset" or "restart" or "rewind" or "again" => :reset
+  "resume" or "resume time" or "r" or "play" or "wait" => :resume
+  "help" or "h" or "?"                        => :help
+  "quit" or "q" or "exit"                     => :quit
+  else                                        => none
+}
+
+pub fn parse(line: Str) -> Command {
+  words: List<Text> = unicode.lower(line)
+    .words()
+    .map(word => Text(word.trim_chars(punctuation)))
+    .filter(word => not word.is_empty() and not is_filler(word))
+  verb = words.first()
+    else fail if line.is_blank() { Confusion.blank } else { Confusion.unknown_verb }
+  if bare_command(words.join(" ")) is some(command) { return command }
+  rest = words[1..]
+  match verb {
+    "go" | "walk" => parse_go(rest)
+    "examine" | "x" | "look" | "l" | "inspect" =>
+      :examine(parse_noun(without_leading(rest, "at"), "examine the tureen"))
+    "turn" | "aim" | "point" | "rotate" => parse_turn(rest)
+    "nudge" | "push" => parse_nudge(rest, :forward)
+    "pull" => parse_nudge(rest, :back)
+    "swap" | "switch" | "exchange" => parse_swap(rest)
+    _ if rest.is_empty() and direction_for(verb) is some(direction) => :step(direction)
+
+    // A name by itself is examined.
+    else => :examine(parse_noun(words, "") catch _ { fail Confusion.unknown_verb })
+  }
+}

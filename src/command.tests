@@ -1,0 +1,50 @@
+import ./wording { capitalized }
+
+test parse {
+  "LOOK"                              => :look
+  "  n "                              => :step(:north)
+  "go west"                           => :step(:west)
+  "walk to table 9"                   => :go(:place(:table_nine))
+  "look at the lobster tank."         => :examine(:figure(:tank))
+  "x CRÊPE"                           => :examine(:prop(:crepe))
+  "aunt augusta"                      => :examine(:figure(:aunt))
+  "turn the Colonel's chair"          => :turn(:figure(:colonel), none)
+  "turn cork towards the head waiter" => :turn(:prop(:cork), :figure(:head_waiter))
+  "nudge dog"                         => :nudge(:figure(:dog), :forward)
+  "nudge the soup back"               => :nudge(:prop(:tureen), :back)
+  "pull edwin"                        => :nudge(:figure(:edwin), :back)
+  "swap ring cork"                    => :swap(:prop(:ring), :prop(:cork))
+  "swap the lamb chop for the tray"   => :swap(:prop(:chop), :prop(:tray))
+  "resume time"                       => :resume
+}
+
+test "a line that's only partly understood isn't guessed at" {
+  expect parse(" ") fails :blank
+  expect parse("the") fails :unknown_verb
+  expect parse("eat the cake") fails :unknown_verb
+  expect parse("undo everything") fails :unknown_verb
+  expect parse("examine the ceiling") fails :unknown_noun
+  expect parse("turn cork toward") fails :usage(_)
+  expect parse("turn cork left") fails :usage(_)
+  expect parse("swap ring") fails :usage(_)
+  expect parse("nudge back") fails :usage(_)
+}
+
+test "everything can be called by the name that the game gives it" {
+  for figure in Figure.all {
+    expect parse("x {figure.title}") == :examine(:figure(figure))
+  }
+
+  for prop in Prop.all {
+    expect parse(capitalized(prop.title)) == :examine(:prop(prop))
+  }
+
+  for place in Place.all { expect parse("go to {place.title}") == :go(:place(place)) }
+}
+
+test "any line is either understood or refused" (line: Text) {
+  _ = parse(line) catch e {
+    expect (e == :blank) == line.is_blank()
+    return
+  }
+}
