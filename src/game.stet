@@ -2,9 +2,12 @@
 import ./arrangement { Adjustment, Arrangement, Nudge, Refusal, max_adjustments }
 import ./cast { Figure, Prop }
 import ./command { Command, Confusion, Noun, parse }
+import ./evening { play }
 import ./place { Direction, Place, place_of }
+import ./report
 import ./scenery
-import ./wording { capitalized }
+import ./story
+import ./wording { listed }
 
 const opening = """
   ONE SECOND AT TABLE NINE
@@ -37,7 +40,13 @@ pub type Game {
   pub readonly arrangement: Arrangement,
   pub readonly is_over: Bool = false,
   place: Place = :aisle,
+
+  // The arrangements that undo goes back to, oldest first.
+  past: List<Arrangement> = [],
 }
+
+// Why an adjustment wasn't made, in words for the player.
+type Objection { message: Text }
 
 pub fn Game.new() -> Game { Game { arrangement: Arrangement.as_found() } }
 
@@ -81,10 +90,116 @@ fn Game.examine(edit self, noun: Noun) -> Text {
   }
 }
 
+fn Game.movable(self, noun: Noun) -> Figure {
+  figure = @figure_for(noun) else fail Objection { message: "That's not a small adjustment." }
+  if figure.aims().is_empty() { fail Objection { message: "It's much too heavy to move." } }
+  figure
+}
+
+fn out_of_reach(arrangement: Arrangement, figure: Figure) -> Objection {
+  choices = scenery.other_aims(arrangement, figure)
+  Objection { message: "That would be more than a small turn. You could try {choices}." }
+}
+
+// With no target, this is the next of the figure's aims.
+fn Game.plan_turn(self, noun: Noun, toward: Noun?) -> Adjustment {
+  figure = @movable(noun)
+  aims = figure.aims()
+  target = match toward {
+    none => {
+      at = aims.find_where(aim => aim == @arrangement.aim(figure))
+        else panic("it faces one of its aims")
+      aims[(at + 1) % aims.size]
+    }
+    some(:place(place)) => {
+      [only] =
+        aims.filter(aim => place_of(aim) == place) else fail out_of_reach(@arrangement, figure)
+      only
+    }
+    some(named) => @figure_for(named) else fail out_of_reach(@arrangement, figure)
+  }
+
+  if not aims.has(target) { fail out_of_reach(@arrangement, figure) }
+  :turn(figure, target)
+}
+
+// A nudge one way cancels a nudge the other way.
+fn Game.plan_nudge(self, noun: Noun, push: Nudge) -> Adjustment {
+  figure = @movable(noun)
+  current = @arrangement.nudge(figure)
+  if current == push {
+    fail Objection { message: "Any further and it would be a shove." }
+  }
+
+  :nudge(figure, if current == :untouched { push } else { :untouched })
+}
+
+fn Game.swappable(self, noun: Noun) -> Prop {
+  if noun is :prop(prop) { return prop }
+  if noun is :figure(figure) and @arrangement.load(figure) is some(prop) { return prop }
+  choices = listed(Prop.all.map(prop => prop.title))
+  fail Objection { message: "You can only swap what you can carry: {choices}." }
+}
+
+table objection_to(refusal: Refusal) -> Str {
+  :immovable    => "It's much too heavy to move."
+  :out_of_reach => "That would be more than a small turn."
+  :not_moving   => "That isn't going anywhere yet, so there's nothing to hold back."
+  :too_many     => "Three adjustments are all that you dare. UNDO the last, put one back by hand, or RESET."
+}
+
+fn Game.rearrange(edit self, next: Arrangement) {
+  @past.push(@arrangement)
+  @arrangement = next
+}
+
+fn Game.tally(self) -> Text {
+  "({@arrangement.changes().size} of {max_adjustments} adjustments used.)"
+}
+
+fn Game.adjust(edit self, adjustment: Adjustment) -> Text {
+  next = @arrangement.adjusted(adjustment) catch refusal {
+    fail Objection { message: objection_to(refusal) }
+  }
+
+  if next == @arrangement { fail Objection { message: "That's how it is already." } }
+  (deed, moved): (Text, List<Figure>) = match adjustment {
+    :turn(figure, _) => ("You apply two fingers, as if straightening a fork.", [figure])
+    :nudge(figure, _) => ("You give it the merest touch of the elbow.", [figure])
+    :swap(one, other) =>
+      ("You exchange {one.title} and {other.title}.", [next.holder(one), next.holder(other)])
+  }
+
+  @rearrange(next)
+  forecasts = moved.filter_map(figure => scenery.forecast(next, figure)).join(" ")
+  "{@walk_to(moved[0])}{deed} {forecasts}\n{@tally()}"
+}
+
+fn Game.undo(edit self) -> Text {
+  @arrangement = @past.pop() else return "There's nothing to take back."
+  "You think better of it. {@tally()}"
+}
+
+fn Game.reset(edit self) -> Text {
+  if @arrangement != Arrangement.as_found() { @rearrange(Arrangement.as_found()) }
+  "Everything is back as you found it, heaven help you. {@tally()}"
+}
+
+fn Game.resume(edit self) -> Text {
+  evening = play(@arrangement)
+  @place = :aisle
+  [
+    story.tell(evening),
+    report.summary(evening),
+    "You shut your eyes and wish, and it's nineteen minutes to nine again, just as you arranged it. Adjust something and RESUME, or RESET to start afresh. {@tally()}",
+  ].join("\n\n")
+}
+
 fn Game.obey(edit self, command: Command) -> Text {
   // Only an adjustment, or taking one back, moves anything.
   claim command is :turn(_, _) | :nudge(_, _) | :swap(_, _) | :undo | :reset
     or @arrangement == old @arrangement
+  claim if fails { @arrangement == old @arrangement }
 
   match command {
     :look => @look()
@@ -92,7 +207,12 @@ fn Game.obey(edit self, command: Command) -> Text {
     :step(direction) => @step(direction)
     :go(noun) => @go(noun)
     :examine(noun) => @examine(noun)
-    :turn(_, _) | :nudge(_, _) | :swap(_, _) | :undo | :reset | :resume => "Not yet."
+    :turn(noun, toward) => @adjust(@plan_turn(noun, toward))
+    :nudge(noun, push) => @adjust(@plan_nudge(noun, push))
+    :swap(one, other) => @adjust(:swap(@swappable(one), @swappable(other)))
+    :undo => @undo()
+    :reset => @reset()
+    :resume => @resume()
     :help => help
     :quit => {
       @is_over = true
@@ -112,5 +232,5 @@ fn explain(confusion: Confusion) -> Text {
 
 pub fn Game.respond(edit self, line: Str) -> Text {
   command = parse(line) catch confusion { return explain(confusion) }
-  @obey(command)
+  @obey(command) catch objection { objection.message }
 }

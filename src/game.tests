@@ -19,3 +19,82 @@ test "he walks over to what he examines" {
   expect last_reply(["x ring"]).starts_with("(You thread your way to table nine.)\n")
   expect last_reply(["x ring", "x beatrice"]).starts_with("Miss Beatrice Lark")
 }
+
+fn changes_after(lines: [Str]) -> List<Adjustment> { after(lines).arrangement.changes() }
+
+test "a turn takes a figure, a thing, a place or no target at all" {
+  expect changes_after(["turn cork toward gong"]) == [:turn(:bottle, :gong)]
+  expect changes_after(["turn cork toward tureen"]) == [:turn(:bottle, :midair)]
+  expect changes_after(["turn soup to table four"]) == [:turn(:midair, :critic)]
+  expect changes_after(["turn chair"]) == [:turn(:colonel, :tank)]
+  expect changes_after(["turn chair", "turn chair", "turn chair"]).is_empty()
+}
+
+test "opposite nudges cancel" {
+  expect changes_after(["nudge dog", "nudge dog back"]).is_empty()
+  expect changes_after(["nudge chef", "pull chef"]).is_empty()
+  expect changes_after(["pull dog", "pull dog"]) == [:nudge(:dog, :back)]
+}
+
+test "a heading stays with the place when things are swapped" {
+  expect last_reply(["turn tureen toward dog", "swap edwin with tureen"])
+    .contains("The ring is heading for the Pekingese")
+}
+
+test "what can't be done is explained, and changes nothing" {
+  (line, reason) = each(
+    ("turn gong", "too heavy"),
+    ("nudge me", "not a small adjustment"),
+    ("turn edwin toward dog", "You could try Aunt Augusta or the critic."),
+    ("turn cork toward bandstand", "You could try"),
+    ("turn tureen toward beatrice", "already"),
+    ("swap ring with ring", "already"),
+    ("swap dog with ring", "what you can carry"),
+    ("pull chef", "nothing to hold back"),
+    ("undo", "nothing to take back"),
+  )
+  var game = Game()
+  expect game.respond(line).contains(reason)
+  expect game == Game()
+}
+
+test "a fourth adjustment waits for an undo, and a reset can be undone" {
+  three: List<Str> = ["turn cork", "nudge dog", "swap ring tray"]
+  expect last_reply(three + ["turn chef"]).starts_with("Three adjustments")
+  expect changes_after(three + ["undo", "turn chef"]).has(:turn(:chef, :trolley))
+  expect changes_after(three + ["reset"]).is_empty()
+  expect changes_after(three + ["reset", "undo"]) == changes_after(three)
+}
+
+test "the same arrangement reads the same, however it was reached" {
+  direct = last_reply(["turn soup to critic", "pull soup", "turn cork to colonel", "resume"])
+  expect direct.contains("5 of 5 stars")
+  expect direct == last_reply([
+    "swap ring cork",
+    "turn ring",
+    "resume",
+    "swap cork ring",
+    "n",
+    "pull soup",
+    "turn soup to dog",
+    "turn soup to critic",
+    "resume",
+  ])
+}
+
+test "the summary gives the ending, the stars and the casualties" {
+  reply = last_reply(["turn tureen toward aunt", "resume"])
+  expect reply.contains("~ Soup to the Rescue ~") and reply.contains("1 of 5 stars")
+  expect reply.contains("[*] Beatrice's new dress") and reply.contains("[ ] The cake")
+  expect reply.contains(
+    "Casualties: Edwin (pinched), Aunt Augusta (singed and soaked), the Colonel (bruised) and the critic (caked)."
+  )
+}
+
+test "no run of commands gets more than three adjustments" (commands: List<Command>) {
+  var game = Game()
+  for command in commands {
+    _ = game.obey(command) catch _ { continue }
+    expect game.arrangement.changes().size <= 3
+  }
+}
