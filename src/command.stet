@@ -18,6 +18,9 @@ pub type Command =
   | undo
   | reset
   | resume
+  | pad
+  | endings
+  | hint
   | help
   | quit
 
@@ -126,6 +129,9 @@ table bare_command(phrase: Str) -> Command? {
   "undo" or "u"                               => :undo
   "reset" or "restart" or "rewind" or "again" => :reset
   "resume" or "resume time" or "r" or "play" or "wait" => :resume
+  "pad" or "notes" or "p" or "inventory" or "i" => :pad
+  "endings" or "score"                        => :endings
+  "hint" or "hints"                           => :hint
   "help" or "h" or "?"                        => :help
   "quit" or "q" or "exit"                     => :quit
   else                                        => none

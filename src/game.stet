@@ -3,6 +3,7 @@ import ./arrangement { Adjustment, Arrangement, Nudge, Refusal, max_adjustments 
 import ./cast { Figure, Prop }
 import ./command { Command, Confusion, Noun, parse }
 import ./evening { play }
+import ./notebook { Notebook }
 import ./place { Direction, Place, place_of }
 import ./report
 import ./scenery
@@ -26,6 +27,7 @@ const help = """
     look, map                 where you are, and who is where
     north, go to the bar      walk about
     examine tureen (or x)     what it is, and where it's heading
+    pad                       your changes, and the headings you've noted
   You can have three adjustments at a time. Putting one back frees it.
     turn cork toward gong     change where it will go
     nudge dog, nudge dog back make it sooner or later, or set a still thing off
@@ -33,7 +35,7 @@ const help = """
     undo, reset               take back the last change, or all of them
   And then:
     resume                    let time run, and read what happens
-    quit
+    endings, hint, quit
   """
 
 pub type Game {
@@ -43,12 +45,15 @@ pub type Game {
 
   // The arrangements that undo goes back to, oldest first.
   past: List<Arrangement> = [],
+  notebook: Notebook,
 }
 
 // Why an adjustment wasn't made, in words for the player.
 type Objection { message: Text }
 
-pub fn Game.new() -> Game { Game { arrangement: Arrangement.as_found() } }
+pub fn Game.new() -> Game {
+  Game { arrangement: Arrangement.as_found(), notebook: Notebook() }
+}
 
 pub fn Game.introduction(self) -> Text { "{opening}\n\n{@look()}" }
 
@@ -62,8 +67,9 @@ fn Game.figure_for(self, noun: Noun) -> Figure? {
   }
 }
 
-// Returns the line that says so, which is empty if he's there already.
-fn Game.walk_to(edit self, figure: Figure) -> Text {
+// Walks up to a figure and notes it. Returns a line about the walk, unless he was there already.
+fn Game.visit(edit self, figure: Figure) -> Text {
+  @notebook.note(figure)
   if place_of(figure) == @place { return "" }
   @place = place_of(figure)
   "(You thread your way to {@place.title}.)\n"
@@ -83,8 +89,8 @@ fn Game.go(edit self, noun: Noun) -> Text {
 
 fn Game.examine(edit self, noun: Noun) -> Text {
   match noun {
-    :figure(figure) => @walk_to(figure) + scenery.describe_figure(@arrangement, figure)
-    :prop(prop) => @walk_to(@arrangement.holder(prop)) + scenery.describe_prop(@arrangement, prop)
+    :figure(figure) => @visit(figure) + scenery.describe_figure(@arrangement, figure)
+    :prop(prop) => @visit(@arrangement.holder(prop)) + scenery.describe_prop(@arrangement, prop)
     :place(_) => @go(noun)
     :waiter => "The junior waiter, three weeks in the job. When time resumes you'll be face down in the aisle, and no use to anyone."
   }
@@ -171,8 +177,9 @@ fn Game.adjust(edit self, adjustment: Adjustment) -> Text {
   }
 
   @rearrange(next)
+  for figure in moved { @notebook.note(figure) }
   forecasts = moved.filter_map(figure => scenery.forecast(next, figure)).join(" ")
-  "{@walk_to(moved[0])}{deed} {forecasts}\n{@tally()}"
+  "{@visit(moved[0])}{deed} {forecasts}\n{@tally()}"
 }
 
 fn Game.undo(edit self) -> Text {
@@ -188,10 +195,11 @@ fn Game.reset(edit self) -> Text {
 fn Game.resume(edit self) -> Text {
   evening = play(@arrangement)
   @place = :aisle
+  @notebook.record(evening)
   [
     story.tell(evening),
     report.summary(evening),
-    "You shut your eyes and wish, and it's nineteen minutes to nine again, just as you arranged it. Adjust something and RESUME, or RESET to start afresh. {@tally()}",
+    "You shut your eyes and wish, and it's nineteen minutes to nine again, just as you arranged it. Adjust something and RESUME, or RESET, or see your ENDINGS. {@tally()}",
   ].join("\n\n")
 }
 
@@ -213,6 +221,9 @@ fn Game.obey(edit self, command: Command) -> Text {
     :undo => @undo()
     :reset => @reset()
     :resume => @resume()
+    :pad => @notebook.pad(@arrangement)
+    :endings => @notebook.endings()
+    :hint => @notebook.next_hint()
     :help => help
     :quit => {
       @is_over = true

@@ -98,3 +98,33 @@ test "no run of commands gets more than three adjustments" (commands: List<Comma
     expect game.arrangement.changes().size <= 3
   }
 }
+
+test "the pad lists the changes, and up-to-date headings for what was examined" {
+  expect last_reply(["x dog", "x chef", "x gong", "x soup", "swap soup cork", "pull cork", "pad"])
+    == """
+      Adjustments:
+        swapped the tureen with the cork
+        nudged the cork back
+      Moving:
+        0.12 seconds  The tureen is heading for the violinist.
+        0.66 seconds  The Pekingese is leaping at the critic.
+        0.84 seconds  The cork is heading for Beatrice.
+      Still, for now:
+        If the chef is startled, he will throw the crêpe at Aunt Augusta.
+      """
+}
+
+test "endings are remembered through a reset, once each" {
+  expect last_reply(["endings"]).contains("hasn't ended")
+  expect last_reply(["turn cork to gong", "resume", "reset", "resume", "resume", "endings"]) == """
+    Your best is 3 of 5 stars. You've seen 2 of 16 endings:
+      The Flying Circus
+      The Full Catastrophe
+    """
+}
+
+test "the last hint, typed as it's written, makes a perfect evening" {
+  hint = last_reply(List.filled(9, "hint"))
+  solution = hint.cut_text("several: ").1 else panic("no solution in: {hint}")
+  expect last_reply(solution.split(',').list() + ["resume"]).contains("5 of 5 stars")
+}

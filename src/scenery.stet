@@ -101,7 +101,11 @@ pub fn other_aims(arrangement: Arrangement, figure: Figure) -> Text {
 fn prospects(arrangement: Arrangement, figure: Figure) -> Text {
   var text = forecast(arrangement, figure) else return "It's much too heavy to move."
   if figure == :edwin and reflex(arrangement, figure) is some(fumble) {
-    text += " If he's startled first, it will go over his shoulder at {fumble.target.title}."
+    text += " If Edwin is startled first, it will go over his shoulder at {fumble.target.title}."
+  }
+
+  if arrangement.load(figure) == :violin and reflex(arrangement, figure) is not none {
+    text += " The first thing thrown at {figure.title} before then will be batted that way instead."
   }
 
   subject = if figure.is_person or figure == :dog { pronouns(figure).them } else { "it" }
@@ -109,12 +113,12 @@ fn prospects(arrangement: Arrangement, figure: Figure) -> Text {
 }
 
 pub fn describe_figure(arrangement: Arrangement, figure: Figure) -> Text {
-  "{portrait(figure)}\n{posture(arrangement, figure)} {prospects(arrangement, figure)}"
+  "{portrait(figure)}\n{prospects(arrangement, figure)}"
 }
 
 pub fn describe_prop(arrangement: Arrangement, prop: Prop) -> Text {
   holder = arrangement.holder(prop)
-  "{close_up(prop)}\n{posture(arrangement, holder)} {prospects(arrangement, holder)}"
+  "{close_up(prop)}\n{prospects(arrangement, holder)}"
 }
 
 pub fn describe_place(arrangement: Arrangement, place: Place) -> Text {
