@@ -15,3 +15,20 @@
 4. The story tells things in the order that they happen, in one paragraph, and it ends.
 5. Nothing vanishes or is in two places at once.
 6. I get three adjustments, and they're enough for a perfect evening.
+
+## Other rules that a player would notice
+- Each thing can be turned toward only three to five targets, which examining it lists.
+- A nudge halves a moving thing's time, or adds half. Opposite nudges cancel, and two the same way
+  are refused.
+- Of two things that arrive together, the one that set off first is first. After that, the order is
+  that of the cast's table.
+- Each person throws or bats at most once, and one who was nudged has had their throw. The Colonel
+  never throws.
+- The Colonel can't catch while he's tipping, and nobody can catch a thrown thing while on fire.
+  Nobody can catch the trolley.
+- Soup puts out a fire, whichever comes first, but the person is still a casualty.
+- A proposal is refused by anyone who is a casualty by then, and otherwise accepted, whatever is
+  offered. Beatrice is also engaged if she catches the ring.
+- Where the waiter stands has no effect on the evening.
+- The aftermath may run a little past one second.
+- Replies are wrapped at 78 columns. The `> ` prompt appears only at a terminal.
