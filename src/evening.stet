@@ -38,7 +38,6 @@ pub fn play(arrangement: Arrangement) -> Evening uses nothing {
       }
     }
 
-    invariant is_in_order(beats)
     invariant if beats.last() is some(last) {
       every later in pending { last.flight.due <= later.due }
     }

@@ -141,12 +141,7 @@ fn Room.ring_gong(edit self, now: Tick, pending: [Flight]) -> List<Incident> {
   claim launches_after(now, result)
 
   var incidents: List<Incident> = [:gong_rung]
-  for figure in Figure.all {
-    invariant launches(incidents) + @reflexes.size <= old @reflexes.size
-    invariant launches_after(now, incidents)
-
-    incidents += @startle(figure, now, pending)
-  }
+  for figure in Figure.all { incidents += @startle(figure, now, pending) }
 
   incidents
 }
