@@ -138,12 +138,12 @@ table bare_command(phrase: Str) -> Command? {
 }
 
 pub fn parse(line: Str) -> Command {
-  words: List<Text> = unicode.lower(line)
-    .words()
+  if line.is_blank() { fail Confusion.blank }
+  lower = unicode.lower(line)
+  words: List<Text> = unicode.words(lower)
     .map(word => Text(word.trim_chars(punctuation)))
     .filter(word => not word.is_empty() and not is_filler(word))
-  verb = words.first()
-    else fail if line.is_blank() { Confusion.blank } else { Confusion.unknown_verb }
+  verb = words.first() else fail Confusion.unknown_verb
   if bare_command(words.join(" ")) is some(command) { return command }
   rest = words[1..]
   match verb {

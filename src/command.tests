@@ -30,6 +30,11 @@ test "a line that's only partly understood isn't guessed at" {
   expect parse("nudge back") fails :usage(_)
 }
 
+test "a no-break space is a space" {
+  expect parse("\u{a0}") fails :blank
+  expect parse("nudge\u{a0}dog") == :nudge(:figure(:dog), :forward)
+}
+
 test "everything can be called by the name that the game gives it" {
   for figure in Figure.all {
     expect parse("x {figure.title}") == :examine(:figure(figure))
