@@ -29,8 +29,11 @@ pub fn cargo_title(cargo: Cargo) -> Text {
   }
 }
 
-// The phrase has to begin with an ASCII letter, as all the titles do.
-pub fn capitalized(phrase: Str) -> Text { phrase[..1].upper_ascii() + phrase[1..] }
+pub fn capitalized(phrase: Str) -> Text {
+  require phrase.get(0) is some(first) and first.is_letter()  // Every title begins with one.
+
+  phrase[..1].upper_ascii() + phrase[1..]
+}
 
 pub fn seconds(time: Tick) -> Text { "{time / 100}.{(time % 100).zero_pad(2)} seconds" }
 
