@@ -15,6 +15,7 @@
 4. The story tells things in the order that they happen, in one paragraph, and it ends.
 5. Nothing vanishes or is in two places at once.
 6. I get three adjustments, and they're enough for a perfect evening.
+7. What examining a thing promises is what happens.
 
 ## Other rules that a player would notice
 - Each thing can be turned toward only three to five targets, which examining it lists.
@@ -22,8 +23,9 @@
   are refused.
 - Of two things that arrive together, the one that set off first is first. After that, the order is
   that of the cast's table.
-- Each person throws or bats at most once, and one who was nudged has had their throw. The Colonel
-  never throws.
+- Each person throws or bats at most once, and one who was nudged into letting go has had their
+  throw. A nudge only hurries or delays Edwin. The Colonel never throws. The gong and the violin
+  both say so when they're examined.
 - The Colonel can't catch while he's tipping, and nobody can catch a thrown thing while on fire.
   Nobody can catch the trolley.
 - Soup puts out a fire, whichever comes first, but the person is still a casualty.

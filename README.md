@@ -29,8 +29,8 @@ Type one command on each line. For a first evening, try:
 | `resume` | Tells the evening, and returns you to the frozen second as you arranged it |
 | `endings`, `hint`, `help`, `quit` | The fifth hint gives a solution away |
 
-Empty hands catch things. Someone with full hands is hit, and throws what they were holding. The
-rest is there to be examined. Nothing is saved between runs.
+Empty hands catch things. Someone with full hands is hit, and throws what they were holding, but
+nobody throws twice. The rest is there to be examined. Nothing is saved between runs.
 
 ## What's proved
 - Only turning, nudging, swapping, `undo` and `reset` change the frozen room, and a command that's

@@ -110,7 +110,7 @@ test "the pad lists the changes, and up-to-date headings for what was examined" 
         0.66 seconds  The Pekingese is leaping at the critic.
         0.84 seconds  The cork is heading for Beatrice.
       Still, for now:
-        If the chef is startled, he will throw the crêpe at Aunt Augusta.
+        If the chef is startled while he still has the crêpe, he will throw it at Aunt Augusta.
       """
 }
 

@@ -12,7 +12,7 @@ const hints: List<Text> = [
   "Five things are already moving: the cork, the chair, the tureen, the dog and the ring. Examine them all, and then read your PAD.",
   "You can't stop five things with three adjustments, so have one accident prevent another.",
   "The cork starts a great deal of trouble, and the Colonel only needs a tap.",
-  "The soup belongs to the critic, and anyone with empty hands can catch. Watch what the dog does for her, and when.",
+  "The soup belongs to the critic, and it takes empty hands to catch. Watch what the dog does for her, and when.",
   "One way of several: turn cork toward colonel, turn tureen toward critic, nudge tureen back.",
 ]
 

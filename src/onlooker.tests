@@ -14,6 +14,8 @@ pub type Onlooker {
 
   // These are in the order that they set off.
   pub readonly moving: List<Flight> = [],
+  pub readonly alight: List<Figure> = [],
+  throwers: List<Figure> = [],
 }
 
 pub fn Onlooker.new(arrangement: Arrangement) -> Onlooker {
@@ -21,6 +23,7 @@ pub fn Onlooker.new(arrangement: Arrangement) -> Onlooker {
   for prop in Prop.all {
     is_flying = onlooker.moving.any(flight => flight.cargo == :thrown(prop))
     onlooker.spots.push(if is_flying { :flying } else { :held(arrangement.holder(prop)) })
+    if is_flying { onlooker.throwers.push(arrangement.holder(prop)) }
   }
 
   onlooker
@@ -30,6 +33,10 @@ pub fn Onlooker.spot(self, prop: Prop) -> Spot { @spots[Int(prop)] }
 
 pub fn Onlooker.held_by(self, figure: Figure) -> Prop? {
   Prop.all.first_where(prop => @spot(prop) == :held(figure))
+}
+
+pub fn Onlooker.has_throw_left(self, person: Figure) -> Bool {
+  person != :colonel and not @throwers.has(person)
 }
 
 fn Onlooker.see_move(edit self, prop: Prop, from: Spot, to: Spot) {
@@ -50,11 +57,15 @@ fn Onlooker.see_launch(edit self, impulse: Impulse, next: Flight, beat: Beat) {
     else => expect impulse == :shoved and next.cargo == :trolley
   }
 
+  if next.source.is_person { expect @has_throw_left(next.source) }
+  @throwers.push(next.source)
   @moving.push(next)
 }
 
 fn Onlooker.see(edit self, incident: Incident, beat: Beat) {
   target = beat.flight.target
+  if incident == :struck and beat.flight.cargo == :thrown(:crepe) { @alight.push(target) }
+  if incident == :doused { @alight.retain(person => person != target) }
   match (incident, beat.flight.cargo) {
     (:intercepted(stopped), _) => @see_stop(stopped)
     (:launched(impulse, next), _) => @see_launch(impulse, next, beat)

@@ -18,11 +18,13 @@ table setting(place: Place) -> Str {
   :bar          => "The barman is bent double behind the counter, looking for a lemon, and will miss everything."
 }
 
-table portrait(figure: Figure) -> Str {
+const one_throw = "Each person has just one throw, and spends it by throwing, by batting or by being nudged into letting go. The Colonel has none."
+
+table portrait(figure: Figure) -> Text {
   :midair      => "A stretch of air about seven feet up, directly over the head waiter. Anything knocked out of it will come down on him."
   :bottle      => "The '11, shaken all the way up from the cellar. You carried it yourself."
   :edwin       => "Edwin Pell has rehearsed this for three months, and one good fright will drive it clean out of his head."
-  :beatrice    => "Miss Beatrice Lark means to say yes, provided that she's fit to be seen. She kept wicket for her school, and like anyone here could catch anything at all if only her hands were empty."
+  :beatrice    => "Miss Beatrice Lark means to say yes, provided that she's fit to be seen. She kept wicket for her school, and like anyone who isn't tipping or on fire, she could catch anything that's thrown if only her hands were empty."
   :aunt        => "Miss Augusta Lark is here as a chaperone. She wears a hat with most of an ostrich on it, and nobody has ever asked her anything on one knee."
   :colonel     => "Colonel Bagshot has leaned back to show how the Lancers took it. He is only just past the point of no return, and the slightest tap, or something wedged behind him, would set him right."
   :critic      => "Mrs. Thrale of the Evening Courier has closed eleven restaurants. She would forgive a good deal if the soup were put into her hands."
@@ -32,17 +34,17 @@ table portrait(figure: Figure) -> Str {
   :dog         => "Bismarck has left Aunt Augusta's lap like a muff from a cannon. He'll steal a mouthful so neatly that nobody jumps, but anything larger he treats as a welcome. He is easily distracted."
   :trolley     => "Three tiers of engagement cake, ordered on spec, riding on four beautifully oiled wheels."
   :tank        => "Forty gallons of cold sea water and five lobsters, who have left a space for a sixth."
-  :gong        => "A yard of Burmese brass. If it were struck, everyone in the room would throw whatever they were holding."
+  :gong        => "A yard of Burmese brass. If it were struck, everyone with a throw left would throw whatever they were holding. {one_throw}"
 }
 
-table close_up(prop: Prop) -> Str {
+table close_up(prop: Prop) -> Text {
   :tureen  => "Four pints of mock turtle, ordered by table four and until very lately carried by you. Not a drop has left it yet."
   :cork    => "Too small to hurt anyone, but just the size to make them jump."
   :ring    => "A very small diamond, doing its best. It would fit Beatrice, or the inside of a dog."
   :bouquet => "Two dozen roses, thorns removed. Quite harmless, but it takes both hands."
   :lobster => "Alive, shown for approval, and in no mood to be approved of."
   :chop    => "A lamb chop in a paper frill, sent out as an apology for the soup. To a small dog, it's one mouthful."
-  :violin  => "Whoever holds it will bat the first thing that's thrown at them onward, without even meaning to."
+  :violin  => "Whoever holds it with a throw left will bat the next thing that's thrown at them onward, without even meaning to. {one_throw}"
   :crepe   => "A crêpe Suzette, under a foot of blue flame as stiff as a feather."
   :tray    => "Solid silver. Whoever holds it will find that the first thing thrown at them lands on it safely."
 }
@@ -90,7 +92,13 @@ pub fn forecast(arrangement: Arrangement, figure: Figure) -> Text? {
   prop = arrangement.load(figure)
     else return "If anyone falls on {figure.title}, it will roll toward {target}."
 
-  "If {figure.title} is startled, {pronouns(figure).they} will throw {prop.title} at {target}."
+  // Batting spends the one throw, and some other things can be stolen or put down first.
+  they = pronouns(figure).they
+  if prop == :violin {
+    return "If {figure.title} is startled before {they} has batted anything, {they} will throw {prop.title} at {target}."
+  }
+
+  "If {figure.title} is startled while {they} still has {prop.title}, {they} will throw it at {target}."
 }
 
 pub fn other_aims(arrangement: Arrangement, figure: Figure) -> Text {
@@ -101,11 +109,13 @@ pub fn other_aims(arrangement: Arrangement, figure: Figure) -> Text {
 fn prospects(arrangement: Arrangement, figure: Figure) -> Text {
   var text = forecast(arrangement, figure) else return "It's much too heavy to move."
   if figure == :edwin and reflex(arrangement, figure) is some(fumble) {
-    text += " If Edwin is startled first, it will go over his shoulder at {fumble.target.title}."
+    text += " If Edwin is startled while he's offering it, it will go over his shoulder at {fumble.target.title}."
   }
 
-  if arrangement.load(figure) == :violin and reflex(arrangement, figure) is not none {
-    text += " The first thing thrown at {figure.title} before then will be batted that way instead."
+  if figure.is_person
+      and arrangement.load(figure) == :violin
+      and reflex(arrangement, figure) is not none {
+    text += " The first thing thrown at {figure.title} while {pronouns(figure).they} still has the violin will be batted that way instead."
   }
 
   subject = if figure.is_person or figure == :dog { pronouns(figure).them } else { "it" }
