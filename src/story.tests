@@ -51,3 +51,69 @@ test "every story is one sentence that names each arrival and its target, in ord
     }
   }
 }
+
+// What the story goes on to say after it names each arrival, up to the next one.
+fn consequences(evening: Evening) -> List<Text> {
+  story = tell(evening)
+  var rest = story[..], pieces = List<Text>()
+  for at, beat in evening.beats {
+    opening = arrival(beat.flight, evening.beats[..at])
+    (before, some(after)) = rest.cut_text(opening) else panic("{opening} is missing from: {story}")
+    if at > 0 { pieces.push(before) }
+    rest = after
+  }
+
+  pieces + [Text(rest)]
+}
+
+// The words by which a reader learns that this won't arrive.
+fn news_of(stopped: Flight) -> Text {
+  match stopped.cargo {
+    :offered(_) => "there goes the proposal"
+    :colonel => "rocks his chair back onto all four legs"
+    :dog => "forgetting all about {stopped.target.title}"
+    :thrown(prop) =>
+      "meets {prop.title} there, knocking it off its course for {stopped.target.title}"
+    :trolley => panic("nothing stops the trolley")
+  }
+}
+
+test "every story tells of each interception, and of no other, with the arrival that caused it" {
+  set_time_limit(120s)
+  signs: List<Str> = ["there goes", "rocks his chair", "forgetting", "off its course"]
+  for arrangement in every_arrangement(3) {
+    evening = play(arrangement)
+    for at, words in consequences(evening) {
+      incidents = evening.beats[at].incidents
+      for incident in incidents {
+        if incident is :intercepted(stopped) { expect words.contains(news_of(stopped)) }
+      }
+
+      expect signs.sum(sign => words.count(sign))
+        == incidents.count(each => each is :intercepted(_))
+    }
+  }
+}
+
+test "every story says what was set off or stolen, and where it went" {
+  set_time_limit(120s)
+  for arrangement in every_arrangement(3) {
+    evening = play(arrangement)
+    for at, words in consequences(evening) {
+      for incident in evening.beats[at].incidents {
+        if incident is :stolen(prop) { expect words.contains("lifts {prop.title} out of") }
+        :launched(impulse, next) = incident else continue
+        lead: Text = match impulse {
+          :startled if next.source == :edwin => "{cargo_title(next.cargo)} over his shoulder at"
+          :startled => "{cargo_title(next.cargo)} at"
+          :batted if next.source == :edwin => "violin over his shoulder at"
+          :batted => "violin at"
+          :knocked => "straight down at"
+          :shoved => "like a tram toward"
+        }
+
+        expect words.contains("{lead} {next.target.title}")
+      }
+    }
+  }
+}
