@@ -16,10 +16,35 @@ pub type Arrangement {
   nudges: [Nudge; figure_count],
   holders: [Figure; prop_count],
 }
+  // Everything but the fixtures faces one of its own aims.
+  claim every figure: Figure { may_face(figure, @aims[Int(figure)]) }
+
+  // Each thing is where one of them was found, and no two share a place.
+  claim every prop: Prop { is_a_home(@holders[Int(prop)]) }
+  claim every one: Prop {
+    every other: Prop { one == other or @holders[Int(one)] != @holders[Int(other)] }
+  }
+
+spec fn may_face(figure: Figure, aim: Figure?) -> Bool {
+  match aim {
+    some(target) => figure.aims().has(target)
+    none => figure is :tank | :gong
+  }
+}
+
+spec fn is_a_home(figure: Figure) -> Bool {
+  any prop: Prop { prop.home == figure }
+}
 
 Arrangement is Equal
 
 pub fn Arrangement.as_found() -> Arrangement {
+  claim every figure: Figure {
+    result.aim(figure) == figure.aims().first() and result.nudge(figure) == :untouched
+  }
+
+  claim every prop: Prop { result.holder(prop) == prop.home }
+
   var aims: [Figure?; figure_count] = [none; figure_count]
   for figure in Figure.all { aims[Int(figure)] = figure.aims().first() }
   var holders = [Figure.midair; prop_count]
@@ -35,6 +60,8 @@ pub fn Arrangement.nudge(self, figure: Figure) -> Nudge { @nudges[Int(figure)] }
 pub fn Arrangement.holder(self, prop: Prop) -> Figure { @holders[Int(prop)] }
 
 pub fn Arrangement.load(self, figure: Figure) -> Prop? {
+  claim every prop: Prop { (result == prop) == (@holder(prop) == figure) }
+
   Prop.all.first_where(prop => @holder(prop) == figure)
 }
 
@@ -74,6 +101,8 @@ pub fn Adjustment.refusal(self) -> Refusal? {
 }
 
 fn Arrangement.with_change(self, adjustment: Adjustment) -> Arrangement {
+  proved require adjustment.refusal() is none
+
   var next = self
   match adjustment {
     :turn(figure, target) => next.aims[Int(figure)] = target
@@ -133,5 +162,22 @@ spec fn overlap(first: Adjustment, second: Adjustment) -> Bool {
 pub proof fn order_is_ignored(start: Arrangement, first: Adjustment, second: Adjustment) {
   require not overlap(first, second)
 
-  claim start.with_change(first).with_change(second) == start.with_change(second).with_change(first)
+  // Either order may be refused, as when one adjustment frees room for the other.
+  claim if start.adjusted(first) returns one and one.adjusted(second) returns one_way {
+    if start.adjusted(second) returns other and other.adjusted(first) returns other_way {
+      one_way == other_way
+    }
+  }
+}
+
+// Two rooms that look alike are the same arrangement, so nothing of how one was made is hidden in
+// it.
+pub proof fn looks_are_all(one: Arrangement, other: Arrangement) {
+  require every figure: Figure {
+    one.aim(figure) == other.aim(figure) and one.nudge(figure) == other.nudge(figure)
+  }
+
+  require every prop: Prop { one.holder(prop) == other.holder(prop) }
+
+  claim identical(one, other)
 }
