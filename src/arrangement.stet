@@ -1,5 +1,7 @@
 // The frozen room as the waiter has left it. An Arrangement keeps no record of how it was made, so
 // nothing that's worked out from one can depend on the order of the adjustments.
+part proofs/counting
+
 import ./cast { Figure, Prop, figure_count, prop_count }
 
 pub const max_adjustments = 3
@@ -20,7 +22,7 @@ pub type Arrangement {
   claim every figure: Figure { may_face(figure, @aims[Int(figure)]) }
 
   // Each thing is where one of them was found, and no two share a place.
-  claim every prop: Prop { is_a_home(@holders[Int(prop)]) }
+  claim every prop: Prop { is_a_home(@holders[Int(prop)]) and @holders.has(prop.home) }
   claim every one: Prop {
     every other: Prop { one == other or @holders[Int(one)] != @holders[Int(other)] }
   }
@@ -44,6 +46,7 @@ pub fn Arrangement.as_found() -> Arrangement {
   }
 
   claim every prop: Prop { result.holder(prop) == prop.home }
+  claim result.cost() == 0
 
   var aims: [Figure?; figure_count] = [none; figure_count]
   for figure in Figure.all { aims[Int(figure)] = figure.aims().first() }
@@ -65,21 +68,45 @@ pub fn Arrangement.load(self, figure: Figure) -> Prop? {
   Prop.all.first_where(prop => @holder(prop) == figure)
 }
 
-// The shortest list of adjustments that makes this arrangement from the room as it was found.
-pub fn Arrangement.changes(self) -> List<Adjustment> {
-  var changes = List<Adjustment>()
+// How many adjustments this arrangement uses up.
+pub spec fn Arrangement.cost(self) -> Int {
+  swaps_needed(@holders, 0) + turns_and_nudges(self, figure_count)
+}
+
+// The swaps that take each thing from its home to where it is now.
+fn Arrangement.swaps(self) -> List<Adjustment> {
+  claim result.size == swaps_needed(@holders, 0)
+
+  // So the count is never too low. `one_swap_costs_one` shows that it's never too high.
+  claim after_swaps(homes(), result) == @holders
 
   // Each swap sends one thing home, so they're listed in reverse.
-  var holders = @holders
-  for prop in Prop.all {
+  var swaps = List<Adjustment>(), holders = @holders
+  for at, prop in Prop.all {
+    invariant swaps.size + swaps_needed(holders, at) == swaps_needed(@holders, 0)
+    invariant after_swaps(holders, swaps) == @holders
+    invariant every done in 0..at { holders[done] == Prop.all[done].home }
+    invariant every each: Prop { holders.has(each.home) }
+    invariant are_distinct(holders)
+
     if Prop.all.first_where(other => holders[Int(other)] == prop.home) is some(lodger)
         and lodger != prop {
       holders.swap(Int(prop), Int(lodger))
-      changes.insert(0, :swap(prop, lodger))
+      swaps.insert(0, :swap(prop, lodger))
     }
   }
 
-  for figure in Figure.all {
+  swaps
+}
+
+// The shortest list of adjustments that makes this arrangement from the room as it was found.
+pub fn Arrangement.changes(self) -> List<Adjustment> {
+  claim result.size == @cost()
+
+  var changes = @swaps()
+  for at, figure in Figure.all {
+    invariant changes.size == swaps_needed(@holders, 0) + turns_and_nudges(self, at)
+
     if @aim(figure) is some(aim) and figure.aims().first() != aim {
       changes.push(:turn(figure, aim))
     }
@@ -100,8 +127,41 @@ pub fn Adjustment.refusal(self) -> Refusal? {
   }
 }
 
+pub spec fn Adjustment.is_possible(self) -> Bool {
+  match self {
+    :turn(figure, target) => figure.aims().has(target)
+    :nudge(figure, :back) => figure is :bottle | :colonel | :midair | :dog | :edwin
+    :nudge(figure, _) => figure is not :tank | :gong
+    :swap(_, _) => true
+  }
+}
+
+// What the waiter names moves as he asked, and nothing else moves.
+pub spec fn Adjustment.leads(self, before: Arrangement, after: Arrangement) -> Bool {
+  every figure: Figure {
+    after.aim(figure) == match self {
+      :turn(turned, target) if turned == figure => some(target)
+      else => before.aim(figure)
+    }
+  }
+    and every figure: Figure {
+      after.nudge(figure) == match self {
+        :nudge(nudged, nudge) if nudged == figure => nudge
+        else => before.nudge(figure)
+      }
+    }
+    and every prop: Prop {
+      after.holder(prop) == match self {
+        :swap(one, other) if one == prop => before.holder(other)
+        :swap(one, other) if other == prop => before.holder(one)
+        else => before.holder(prop)
+      }
+    }
+}
+
 fn Arrangement.with_change(self, adjustment: Adjustment) -> Arrangement {
-  proved require adjustment.refusal() is none
+  proved require adjustment.is_possible()
+  claim adjustment.leads(self, result)
 
   var next = self
   match adjustment {
@@ -114,37 +174,26 @@ fn Arrangement.with_change(self, adjustment: Adjustment) -> Arrangement {
 }
 
 pub fn Arrangement.adjusted(self, adjustment: Adjustment) -> Arrangement {
-  // What the waiter names moves as he asked, and nothing else moves.
-  claim if succeeds {
-    every figure: Figure {
-      result.aim(figure) == match adjustment {
-        :turn(turned, target) if turned == figure => some(target)
-        else => @aim(figure)
-      }
-    }
-  }
+  claim if succeeds { adjustment.is_possible() and adjustment.leads(self, result) }
 
-  claim if succeeds {
-    every figure: Figure {
-      result.nudge(figure) == match adjustment {
-        :nudge(nudged, nudge) if nudged == figure => nudge
-        else => @nudge(figure)
-      }
-    }
-  }
+  // The waiter never has more than three adjustments, and is never charged twice for one.
+  claim if succeeds { result.cost() <= 3 and result.cost() <= @cost() + 1 }
 
-  claim if succeeds {
-    every prop: Prop {
-      result.holder(prop) == match adjustment {
-        :swap(one, other) if one == prop => @holder(other)
-        :swap(one, other) if other == prop => @holder(one)
-        else => @holder(prop)
-      }
-    }
+  // One that's possible is accepted if he has one to spare, or if it leaves him within three.
+  claim if adjustment.is_possible() and @cost() < 3 { succeeds }
+  claim every next: Arrangement {
+    if adjustment.is_possible() and adjustment.leads(self, next) and next.cost() <= 3 { succeeds }
   }
 
   if adjustment.refusal() is some(refusal) { fail refusal }
   next = @with_change(adjustment)
+  proof one_adjustment_costs_one(self, adjustment, next)
+  prove every other: Arrangement {
+    if adjustment.leads(self, other) { other == next }
+  } by {
+    looks_are_all(other, next)
+  }
+
   if next.changes().size > max_adjustments { fail Refusal.too_many }
   next
 }
