@@ -159,6 +159,11 @@ pub spec fn Adjustment.leads(self, before: Arrangement, after: Arrangement) -> B
     }
 }
 
+// The waiter has an adjustment to spare, or this one leaves him within three.
+pub spec fn Arrangement.can_afford(self, adjustment: Adjustment) -> Bool {
+  @cost() < 3 or any next: Arrangement { adjustment.leads(self, next) and next.cost() <= 3 }
+}
+
 fn Arrangement.with_change(self, adjustment: Adjustment) -> Arrangement {
   proved require adjustment.is_possible()
   claim adjustment.leads(self, result)
@@ -179,11 +184,7 @@ pub fn Arrangement.adjusted(self, adjustment: Adjustment) -> Arrangement {
   // The waiter never has more than three adjustments, and is never charged twice for one.
   claim if succeeds { result.cost() <= 3 and result.cost() <= @cost() + 1 }
 
-  // One that's possible is accepted if he has one to spare, or if it leaves him within three.
-  claim if adjustment.is_possible() and @cost() < 3 { succeeds }
-  claim every next: Arrangement {
-    if adjustment.is_possible() and adjustment.leads(self, next) and next.cost() <= 3 { succeeds }
-  }
+  claim if adjustment.is_possible() and @can_afford(adjustment) { succeeds }
 
   if adjustment.refusal() is some(refusal) { fail refusal }
   next = @with_change(adjustment)

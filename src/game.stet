@@ -1,4 +1,6 @@
 // A session: where the waiter is, what he has changed, and the reply to each command.
+part obedience
+
 import ./arrangement { Adjustment, Arrangement, Nudge, Refusal, max_adjustments }
 import ./cast { Figure, Prop }
 import ./command { Command, Confusion, Noun, parse }
@@ -47,11 +49,16 @@ pub type Game {
   past: List<Arrangement> = [],
   notebook: Notebook,
 }
+  // The waiter never has more than three adjustments, and can't undo his way to more.
+  claim @arrangement.cost() <= 3
+  claim every earlier in @past { earlier.cost() <= 3 }
 
 // Why an adjustment wasn't made, in words for the player.
 type Objection { message: Text }
 
 pub fn Game.new() -> Game {
+  claim result.arrangement == Arrangement.as_found() and result.past.is_empty()
+
   Game { arrangement: Arrangement.as_found(), notebook: Notebook() }
 }
 
@@ -109,6 +116,13 @@ fn out_of_reach(arrangement: Arrangement, figure: Figure) -> Objection {
 
 // With no target, this is the next of the figure's aims.
 fn Game.plan_turn(self, noun: Noun, toward: Noun?) -> Adjustment {
+  claim if succeeds { asks_for(:turn(noun, toward), @arrangement, result) }
+  claim every adjustment: Adjustment {
+    if asks_for(:turn(noun, toward), @arrangement, adjustment) and adjustment.is_possible() {
+      succeeds and result == adjustment
+    }
+  }
+
   figure = @movable(noun)
   aims = figure.aims()
   target = match toward {
@@ -131,6 +145,13 @@ fn Game.plan_turn(self, noun: Noun, toward: Noun?) -> Adjustment {
 
 // A nudge one way cancels a nudge the other way.
 fn Game.plan_nudge(self, noun: Noun, push: Nudge) -> Adjustment {
+  claim if succeeds { asks_for(:nudge(noun, push), @arrangement, result) }
+  claim every adjustment: Adjustment {
+    if asks_for(:nudge(noun, push), @arrangement, adjustment) and adjustment.is_possible() {
+      succeeds and result == adjustment
+    }
+  }
+
   figure = @movable(noun)
   current = @arrangement.nudge(figure)
   if current == push {
@@ -141,6 +162,10 @@ fn Game.plan_nudge(self, noun: Noun, push: Nudge) -> Adjustment {
 }
 
 fn Game.swappable(self, noun: Noun) -> Prop {
+  claim every prop: Prop {
+    names_prop(noun, @arrangement, prop) == (succeeds and result == prop)
+  }
+
   if noun is :prop(prop) { return prop }
   if noun is :figure(figure) and @arrangement.load(figure) is some(prop) { return prop }
   choices = listed(Prop.all.map(prop => prop.title))
@@ -155,6 +180,8 @@ table objection_to(refusal: Refusal) -> Str {
 }
 
 fn Game.rearrange(edit self, next: Arrangement) {
+  proved require next.cost() <= 3
+
   @past.push(@arrangement)
   @arrangement = next
 }
@@ -164,6 +191,15 @@ fn Game.tally(self) -> Text {
 }
 
 fn Game.adjust(edit self, adjustment: Adjustment) -> Text {
+  claim if fails { identical(self, old self) }
+  claim if succeeds {
+    is_remembered(old self, self) and adjustment.leads(old @arrangement, @arrangement)
+  }
+
+  claim if adjustment.is_possible() and (old @arrangement).can_afford(adjustment) {
+    adjustment.leads(old @arrangement, @arrangement)
+  }
+
   next = @arrangement.adjusted(adjustment) catch refusal {
     fail Objection { message: objection_to(refusal) }
   }
@@ -204,10 +240,9 @@ fn Game.resume(edit self) -> Text {
 }
 
 fn Game.obey(edit self, command: Command) -> Text {
-  // Only an adjustment, or taking one back, moves anything.
-  claim command is :turn(_, _) | :nudge(_, _) | :swap(_, _) | :undo | :reset
-    or @arrangement == old @arrangement
-  claim if fails { @arrangement == old @arrangement }
+  claim moves_only_as_told(old self, command, self)
+  claim grants_what_is_allowed(old self, command, self)
+  claim if fails { is_undisturbed(old self, self) }
 
   match command {
     :look => @look()
@@ -242,6 +277,10 @@ fn explain(confusion: Confusion) -> Text {
 }
 
 pub fn Game.respond(edit self, line: Str) -> Text {
+  claim if parse(line) returns command { moves_only_as_told(old self, command, self) }
+  claim if parse(line) returns command { grants_what_is_allowed(old self, command, self) }
+  claim if parse(line) fails _ { is_undisturbed(old self, self) }
+
   command = parse(line) catch confusion { return explain(confusion) }
   @obey(command) catch objection { objection.message }
 }

@@ -30,6 +30,19 @@ test "a turn takes a figure, a thing, a place or no target at all" {
   expect changes_after(["turn chair", "turn chair", "turn chair"]).is_empty()
 }
 
+test "examining a figure offers just the turns that can then be typed" (figure: Figure) {
+  offer = last_reply(["x {figure.title}"]).cut_text("You could turn").1 else ""
+  for target in Figure.all {
+    turns: List<Adjustment> = if offer.contains(target.title) {
+      [:turn(figure, target)]
+    } else {
+      []
+    }
+
+    expect changes_after(["turn {figure.title} toward {target.title}"]) == turns
+  }
+}
+
 test "opposite nudges cancel" {
   expect changes_after(["nudge dog", "nudge dog back"]).is_empty()
   expect changes_after(["nudge chef", "pull chef"]).is_empty()
@@ -52,6 +65,10 @@ test "what can't be done is explained, and changes nothing" {
     ("swap dog with ring", "what you can carry"),
     ("pull chef", "nothing to hold back"),
     ("undo", "nothing to take back"),
+    ("", "No time passes"),
+    ("eat the cake", "not among your duties"),
+    ("nudge the ceiling", "don't see that here"),
+    ("swap ring", "Try it like this"),
   )
   var game = Game()
   expect game.respond(line).contains(reason)

@@ -1,0 +1,81 @@
+// What each command may and must do to the frozen room, for the claims on `respond`. None of this
+// calls the code that plans an adjustment, so a slip there can't change it too.
+part of game
+
+// Naming a thing names whoever has it.
+spec fn names_figure(noun: Noun, room: Arrangement, figure: Figure) -> Bool {
+  noun == :figure(figure) or (noun is :prop(prop) and room.holder(prop) == figure)
+}
+
+// In a swap, naming someone names what they have.
+spec fn names_prop(noun: Noun, room: Arrangement, prop: Prop) -> Bool {
+  noun == :prop(prop) or noun == :figure(room.holder(prop))
+}
+
+spec fn names_target(toward: Noun?, room: Arrangement, figure: Figure, target: Figure) -> Bool {
+  aims = figure.aims()
+  match toward {
+    none => any at in 0..aims.size {
+      aims[at] == room.aim(figure)
+        and target == if at + 1 < aims.size { aims[at + 1] } else { aims[0] }
+    }
+    some(:place(place)) => aims.has(target)
+      and every aim in aims { (place_of(aim) == place) == (aim == target) }
+    some(noun) => names_figure(noun, room, target)
+  }
+}
+
+spec fn asks_for(command: Command, room: Arrangement, adjustment: Adjustment) -> Bool {
+  match (command, adjustment) {
+    (:turn(noun, toward), :turn(figure, target)) =>
+      names_figure(noun, room, figure) and names_target(toward, room, figure, target)
+    (:nudge(noun, push), :nudge(figure, nudge)) => names_figure(noun, room, figure)
+      and match (room.nudge(figure), push) {
+        (:untouched, :forward) | (:untouched, :back) => nudge == push
+        (:forward, :back) | (:back, :forward) | (:forward, :untouched) | (:back, :untouched) =>
+          nudge == :untouched
+        else => false
+      }
+    (:swap(first, second), :swap(one, other)) =>
+      names_prop(first, room, one) and names_prop(second, room, other)
+    else => false
+  }
+}
+
+spec fn is_undisturbed(before: Game, after: Game) -> Bool {
+  after.arrangement == before.arrangement and after.past == before.past
+}
+
+// Undo will go back to how the room was before this command, unless the command changed nothing.
+spec fn is_remembered(before: Game, after: Game) -> Bool {
+  if after.arrangement == before.arrangement {
+    after.past == before.past
+  } else {
+    after.past == before.past + [before.arrangement]
+  }
+}
+
+spec fn moves_only_as_told(before: Game, command: Command, after: Game) -> Bool {
+  room = before.arrangement
+  match command {
+    :turn(_, _) | :nudge(_, _) | :swap(_, _) => is_remembered(before, after)
+      and (after.arrangement == room or any adjustment: Adjustment {
+        asks_for(command, room, adjustment) and adjustment.leads(room, after.arrangement)
+      })
+    :undo if not before.past.is_empty() => after.past + [after.arrangement] == before.past
+    :reset => after.arrangement == Arrangement.as_found() and is_remembered(before, after)
+    else => is_undisturbed(before, after)
+  }
+}
+
+// A possible adjustment is made if the waiter has one to spare, or if it leaves him within three.
+spec fn grants_what_is_allowed(before: Game, command: Command, after: Game) -> Bool {
+  room = before.arrangement
+  every adjustment: Adjustment {
+    if asks_for(command, room, adjustment)
+        and adjustment.is_possible()
+        and room.can_afford(adjustment) {
+      adjustment.leads(room, after.arrangement)
+    }
+  }
+}
