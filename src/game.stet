@@ -4,7 +4,7 @@ part obedience
 import ./arrangement { Adjustment, Arrangement, Nudge, Refusal, max_adjustments }
 import ./cast { Figure, Prop }
 import ./command { Command, Confusion, Noun, parse }
-import ./evening { play }
+import ./evening { Evening, play }
 import ./notebook { Notebook }
 import ./place { Direction, Place, place_of }
 import ./report
@@ -186,8 +186,8 @@ fn Game.rearrange(edit self, next: Arrangement) {
   @arrangement = next
 }
 
-fn Game.tally(self) -> Text {
-  "({@arrangement.changes().size} of {max_adjustments} adjustments used.)"
+fn tally(arrangement: Arrangement) -> Text {
+  "({arrangement.changes().size} of {max_adjustments} adjustments used.)"
 }
 
 fn Game.adjust(edit self, adjustment: Adjustment) -> Text {
@@ -215,34 +215,42 @@ fn Game.adjust(edit self, adjustment: Adjustment) -> Text {
   @rearrange(next)
   for figure in moved { @notebook.note(figure) }
   forecasts = moved.filter_map(figure => scenery.forecast(next, figure)).join(" ")
-  "{@visit(moved[0])}{deed} {forecasts}\n{@tally()}"
+  "{@visit(moved[0])}{deed} {forecasts}\n{tally(@arrangement)}"
 }
 
 fn Game.undo(edit self) -> Text {
   @arrangement = @past.pop() else return "There's nothing to take back."
-  "You think better of it. {@tally()}"
+  "You think better of it. {tally(@arrangement)}"
 }
 
 fn Game.reset(edit self) -> Text {
   if @arrangement != Arrangement.as_found() { @rearrange(Arrangement.as_found()) }
-  "Everything is back as you found it, heaven help you. {@tally()}"
+  "Everything is back as you found it, heaven help you. {tally(@arrangement)}"
+}
+
+// The whole reply to `resume`. It isn't given the Game, so it can't depend on the session so far.
+fn account(arrangement: Arrangement, evening: Evening) -> Text uses nothing {
+  [
+    story.tell(evening),
+    report.summary(evening),
+    "You shut your eyes and wish, and it's nineteen minutes to nine again, just as you arranged it. Adjust something and RESUME, or RESET, or see your ENDINGS. {tally(arrangement)}",
+  ].join("\n\n")
 }
 
 fn Game.resume(edit self) -> Text {
   evening = play(@arrangement)
   @place = :aisle
   @notebook.record(evening)
-  [
-    story.tell(evening),
-    report.summary(evening),
-    "You shut your eyes and wish, and it's nineteen minutes to nine again, just as you arranged it. Adjust something and RESUME, or RESET, or see your ENDINGS. {@tally()}",
-  ].join("\n\n")
+  account(@arrangement, evening)
 }
 
 fn Game.obey(edit self, command: Command) -> Text {
   claim moves_only_as_told(old self, command, self)
   claim grants_what_is_allowed(old self, command, self)
   claim if fails { is_undisturbed(old self, self) }
+  claim if command == :resume {
+    succeeds and result == account(@arrangement, play(@arrangement))
+  }
 
   match command {
     :look => @look()
@@ -280,6 +288,11 @@ pub fn Game.respond(edit self, line: Str) -> Text {
   claim if parse(line) returns command { moves_only_as_told(old self, command, self) }
   claim if parse(line) returns command { grants_what_is_allowed(old self, command, self) }
   claim if parse(line) fails _ { is_undisturbed(old self, self) }
+
+  // Every word of the reply to `resume` depends on the arrangement alone.
+  claim if parse(line) returns :resume {
+    result == account(old @arrangement, play(old @arrangement))
+  }
 
   command = parse(line) catch confusion { return explain(confusion) }
   @obey(command) catch objection { objection.message }
