@@ -1,13 +1,36 @@
 // Lets time run: takes whatever arrives next, until nothing is moving.
 import ./arrangement { Arrangement }
 import ./cast { Figure }
-import ./flight { Flight, heading }
-import ./room { Incident, Room, launched_flights }
+import ./flight { Flight, heading, headings, reflex }
+import ./room { Incident, Room, are_sound, launched_flights, launches_of }
 
 // One arrival and its consequences.
 pub data Beat { flight: Flight, incidents: List<Incident> }
 
 pub data Evening { beats: List<Beat>, aftermath: Room }
+
+spec fn times_launched(flight: Flight, beats: [Beat]) -> Int {
+  beats.sum(beat => launches_of(flight, beat.incidents))
+}
+
+// A flight begins by being under way when time resumes, or by being set off later.
+spec fn times_begun(flight: Flight, arrangement: Arrangement, beats: [Beat]) -> Int {
+  times_launched(flight, beats) + if heading(arrangement, flight.source) == flight { 1 } else { 0 }
+}
+
+// A flight ends by arriving, or by being intercepted.
+spec fn times_ended(flight: Flight, beats: [Beat]) -> Int {
+  beats.count(beat => beat.flight == flight)
+    + beats.sum(beat => beat.incidents.count_of(:intercepted(flight)))
+}
+
+spec fn has_cause(beat: Beat) -> Bool {
+  every stopped: Flight {
+    if beat.incidents.has(:intercepted(stopped)) {
+      beat.flight.can_intercept(stopped) and beat.flight.due <= stopped.due
+    }
+  }
+}
 
 // The flight arrives as described, or something that arrives no later intercepts it.
 spec fn is_settled(flight: Flight, beats: [Beat]) -> Bool {
@@ -26,16 +49,42 @@ pub fn play(arrangement: Arrangement) -> Evening uses nothing {
     if heading(arrangement, figure) is some(flight) { is_settled(flight, result.beats) }
   }
 
+  // Whatever sets off either arrives or is intercepted, just once, and nothing else does.
+  claim every flight: Flight {
+    times_ended(flight, result.beats) == times_begun(flight, arrangement, result.beats) <= 1
+  }
+
+  // Only something that could stop a flight intercepts it, and only before it has arrived.
+  claim every beat in result.beats { has_cause(beat) }
+
+  // What's set off goes where the waiter was told that it would.
+  claim every flight: Flight {
+    times_launched(flight, result.beats) == 0
+      or reflex(arrangement, flight.source) == flight.route()
+  }
+
   claim is_in_order(result.beats)
   claim terminates
 
   var room = Room(arrangement), beats = List<Beat>()
-  var pending = Figure.all.filter_map(figure => heading(arrangement, figure))
+  var pending = headings(arrangement)
   while pending.find_min_by(flight => flight.due) is some(next) {
     invariant every figure: Figure {
       if heading(arrangement, figure) is some(flight) {
         pending.has(flight) or is_settled(flight, beats)
       }
+    }
+
+    invariant are_sound(pending)
+    invariant every beat in beats { has_cause(beat) }
+    invariant every flight: Flight {
+      pending.count_of(flight) + times_ended(flight, beats)
+        == times_begun(flight, arrangement, beats)
+    }
+
+    invariant every flight: Flight {
+      times_launched(flight, beats) + room.reflexes.count_of(flight.route())
+        <= if reflex(arrangement, flight.source) == flight.route() { 1 } else { 0 }
     }
 
     invariant if beats.last() is some(last) {
@@ -45,9 +94,26 @@ pub fn play(arrangement: Arrangement) -> Evening uses nothing {
     // Each new flight uses up a reflex, so no chain of accidents goes on forever.
     decreases pending.size + room.reflexes.size
 
+    prove every each: Flight { times_begun(each, arrangement, beats) <= 1 }
+    prove every each: Flight { pending.count_of(each) <= 1 }
+    spec all_moving = pending
     flight = pending.remove(next)
+    prove every each: Flight {
+      pending.count_of(each) + (if each == flight { 1 } else { 0 }) == all_moving.count_of(each)
+    }
+
     incidents = room.arrive(flight, pending)
+    spec others = pending
     pending.retain(other => not incidents.has(:intercepted(other)))
+    prove every each: Flight {
+      pending.count_of(each)
+        == if incidents.has(:intercepted(each)) { 0 } else { others.count_of(each) }
+    }
+
+    prove every each: Flight {
+      pending.count_of(each) + incidents.count_of(:intercepted(each)) == others.count_of(each)
+    }
+
     pending += launched_flights(incidents)
     beats.push(Beat { flight, incidents })
   }

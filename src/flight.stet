@@ -10,6 +10,31 @@ pub data Flight { source: Figure, cargo: Cargo, target: Figure, due: Tick }
 // Where a figure will send something if it's disturbed. Each reflex works only once.
 pub data Reflex { figure: Figure, target: Figure }
 
+// Only Edwin offers anything, and those who travel in person set off from where they are.
+pub spec fn Flight.is_sound(self) -> Bool {
+  match @cargo {
+    :thrown(_) => true
+    :offered(_) => @source == :edwin
+    :colonel => @source == :colonel
+    :dog => @source == :dog
+    :trolley => @source == :trolley
+  }
+}
+
+// The reflex that it would take to set this off.
+pub spec fn Flight.route(self) -> Reflex { Reflex { figure: @source, target: @target } }
+
+// What counts as a cause. Anything that has been thrown is out of reach, unless it's in midair.
+pub spec fn Flight.can_intercept(self, stopped: Flight) -> Bool {
+  match stopped.cargo {
+    :thrown(_) => stopped.source == :midair and @target == :midair
+    :offered(_) => @target is :edwin | :gong
+    :colonel => @target == :colonel
+    :dog => @target == :dog
+    :trolley => false
+  }
+}
+
 pub table Cargo.travel_time(self) -> Tick {
   :trolley => 30
   else     => 20
@@ -35,6 +60,10 @@ fn cargo_of(arrangement: Arrangement, figure: Figure) -> Cargo? {
 
 // The journey that a figure or its load has already begun, or none if it's still.
 pub fn heading(arrangement: Arrangement, figure: Figure) -> Flight? {
+  claim if result is some(flight) {
+    flight.source == figure and flight.is_sound() and reflex(arrangement, figure) != flight.route()
+  }
+
   target = try arrangement.aim(figure)
   cargo = try cargo_of(arrangement, figure)
   nudge = arrangement.nudge(figure)
@@ -56,4 +85,45 @@ pub fn reflex(arrangement: Arrangement, figure: Figure) -> Reflex? {
   }
 
   Reflex { figure, target }
+}
+
+// Everything that's moving when time resumes.
+pub fn headings(arrangement: Arrangement) -> List<Flight> {
+  claim every flight: Flight {
+    result.count_of(flight) == if heading(arrangement, flight.source) == flight { 1 } else { 0 }
+  }
+
+  var flights = List<Flight>()
+  for at, figure in Figure.all {
+    invariant every flight: Flight {
+      flights.count_of(flight)
+        == if Int(flight.source) < at and heading(arrangement, flight.source) == flight {
+          1
+        } else {
+          0
+        }
+    }
+
+    if heading(arrangement, figure) is some(flight) { flights.push(flight) }
+  }
+
+  flights
+}
+
+pub fn reflexes(arrangement: Arrangement) -> List<Reflex> {
+  claim every route: Reflex {
+    result.count_of(route) == if reflex(arrangement, route.figure) == route { 1 } else { 0 }
+  }
+
+  var routes = List<Reflex>()
+  for at, figure in Figure.all {
+    invariant every route: Reflex {
+      routes.count_of(route)
+        == if Int(route.figure) < at and reflex(arrangement, route.figure) == route { 1 } else { 0 }
+    }
+
+    if reflex(arrangement, figure) is some(route) { routes.push(route) }
+  }
+
+  routes
 }

@@ -1,7 +1,7 @@
 // The room once time is running, and what happens when one thing arrives somewhere.
 import ./arrangement { Arrangement }
 import ./cast { Figure, Prop, Tick }
-import ./flight { Cargo, Flight, Reflex, heading, reflex }
+import ./flight { Cargo, Flight, Reflex, heading, reflex, reflexes }
 
 // What the evening can do to a person.
 pub type Mark = soaked | alight | singed | gravy | caked | bruised | pinched
@@ -45,6 +45,11 @@ pub fn launched_flights(incidents: [Incident]) -> List<Flight> {
     }
   }
 
+  claim every flight: Flight { result.count_of(flight) == launches_of(flight, incidents) }
+  claim if launches_soundly(incidents) {
+    every flight in result { flight.is_sound() }
+  }
+
   var flights = List<Flight>()
   for incident in incidents {
     if incident is :launched(_, flight) { flights.push(flight) }
@@ -63,6 +68,30 @@ spec fn launches_after(now: Tick, incidents: [Incident]) -> Bool {
   }
 }
 
+pub spec fn launches_of(flight: Flight, incidents: [Incident]) -> Int {
+  incidents.count(incident => incident is :launched(_, next) and next == flight)
+}
+
+spec fn launches_soundly(incidents: [Incident]) -> Bool {
+  every incident in incidents {
+    if incident is :launched(_, flight) {
+      flight.is_sound() and flight.cargo is :thrown(_) | :trolley
+    }
+  }
+}
+
+// Whatever is set off uses up a reflex that points the same way.
+spec fn spends_reflexes(before: [Reflex], incidents: [Incident], after: [Reflex]) -> Bool {
+  every flight: Flight {
+    launches_of(flight, incidents) + after.count_of(flight.route())
+      <= before.count_of(flight.route())
+  }
+}
+
+pub spec fn are_sound(flights: [Flight]) -> Bool {
+  every flight in flights { flight.is_sound() }
+}
+
 pub type Room {
   hands: List<(Figure, Prop)>,
   pub readonly reflexes: List<Reflex>,
@@ -73,15 +102,22 @@ pub type Room {
   kept: List<(Figure, Prop)> = [],
   pub readonly engaged_to: List<Figure> = [],
 }
+  claim every hand in @hands { hand.0.is_person }
+  claim every each in @reflexes { each.figure != :colonel }
 
 pub fn Room.new(arrangement: Arrangement) -> Room {
+  claim every route: Reflex {
+    result.reflexes.count_of(route)
+      <= if reflex(arrangement, route.figure) == route { 1 } else { 0 }
+  }
+
   var hands = List<(Figure, Prop)>()
   for prop in Prop.all {
     holder = arrangement.holder(prop)
     if heading(arrangement, holder)?.cargo != :thrown(prop) { hands.push((holder, prop)) }
   }
 
-  Room { hands, reflexes: Figure.all.filter_map(figure => reflex(arrangement, figure)) }
+  Room { hands, reflexes: reflexes(arrangement) }
 }
 
 pub fn Room.has(self, figure: Figure, prop: Prop) -> Bool {
@@ -127,8 +163,18 @@ fn interruption(pending: [Flight], figure: Figure) -> List<Incident> {
 
 // A startled person throws whatever they're holding.
 fn Room.startle(edit self, figure: Figure, now: Tick, pending: [Flight]) -> List<Incident> {
+  proved require are_sound(pending)
   claim launches(result) + @reflexes.size <= old @reflexes.size
-  claim launches_after(now, result)
+  claim launches_after(now, result) and launches_soundly(result)
+  claim spends_reflexes(old @reflexes, result, @reflexes)
+  claim every stopped: Flight {
+    result.count_of(:intercepted(stopped))
+      <= if figure == :edwin and pending.has(stopped) and stopped.cargo is :offered(_) {
+        1
+      } else {
+        0
+      }
+  }
 
   prop = @held_by(figure) else return []
   flight = @launch(figure, :thrown(prop), now) else return []
@@ -137,11 +183,30 @@ fn Room.startle(edit self, figure: Figure, now: Tick, pending: [Flight]) -> List
 }
 
 fn Room.ring_gong(edit self, now: Tick, pending: [Flight]) -> List<Incident> {
+  proved require are_sound(pending)
   claim launches(result) + @reflexes.size <= old @reflexes.size
-  claim launches_after(now, result)
+  claim launches_after(now, result) and launches_soundly(result)
+  claim spends_reflexes(old @reflexes, result, @reflexes)
+  claim every stopped: Flight {
+    result.count_of(:intercepted(stopped))
+      <= if pending.has(stopped) and stopped.cargo is :offered(_) { 1 } else { 0 }
+  }
 
   var incidents: List<Incident> = [:gong_rung]
-  for figure in Figure.all { incidents += @startle(figure, now, pending) }
+  for at, figure in Figure.all {
+    invariant every stopped: Flight {
+      incidents.count_of(:intercepted(stopped))
+        <= if at > Int(Figure.edwin) and pending.has(stopped) and stopped.cargo is :offered(_) {
+          1
+        } else {
+          0
+        }
+    }
+
+    invariant spends_reflexes(old @reflexes, incidents, @reflexes)
+
+    incidents += @startle(figure, now, pending)
+  }
 
   incidents
 }
@@ -172,6 +237,8 @@ fn Room.reach_person(
   now: Tick,
   pending: [Flight],
 ) -> List<Incident> {
+  proved require person.is_person and are_sound(pending)
+
   // The Colonel can't catch while he's tipping, and any blow rocks him upright.
   if person == :colonel and unfinished_journey(pending, person) is some(fall) {
     return @strike(person, prop) + [:intercepted(fall)]
@@ -244,6 +311,8 @@ fn Room.receive(
   now: Tick,
   pending: [Flight],
 ) -> List<Incident> {
+  proved require are_sound(pending)
+
   match target {
     :midair => @reach_midair(now, pending)
     :dog => [Incident.left_to_dog] + interruption(pending, target)
@@ -257,6 +326,8 @@ fn Room.receive(
 }
 
 fn Room.topple_colonel(edit self, target: Figure, now: Tick, pending: [Flight]) -> List<Incident> {
+  proved require are_sound(pending)
+
   @marks.push((:colonel, :bruised))
   var incidents: List<Incident> = [:toppled]
   match target {
@@ -273,6 +344,8 @@ fn Room.topple_colonel(edit self, target: Figure, now: Tick, pending: [Flight]) 
 
 // Nobody can catch a trolley, but it can prop up a chair.
 fn Room.stop_trolley(edit self, person: Figure, now: Tick, pending: [Flight]) -> List<Incident> {
+  proved require are_sound(pending)
+
   if person == :colonel and unfinished_journey(pending, person) is some(fall) {
     return [:wedged, :intercepted(fall)]
   }
@@ -283,6 +356,8 @@ fn Room.stop_trolley(edit self, person: Figure, now: Tick, pending: [Flight]) ->
 }
 
 fn Room.land_dog(edit self, person: Figure, now: Tick, pending: [Flight]) -> List<Incident> {
+  proved require are_sound(pending)
+
   held = @held_by(person) else return [:caught]
   if not is_mouthful(held) { return [Incident.pounced] + @startle(person, now, pending) }
   @empty_hands(person)
@@ -302,8 +377,14 @@ fn Room.propose(edit self, person: Figure, token: Prop) -> List<Incident> {
 
 // What happens when a flight arrives, in order. `pending` is everything else that's on its way.
 pub fn Room.arrive(edit self, flight: Flight, pending: [Flight]) -> List<Incident> {
+  proved require are_sound(pending)
   claim launches(result) + @reflexes.size <= old @reflexes.size
-  claim launches_after(flight.due, result)
+  claim launches_after(flight.due, result) and launches_soundly(result)
+  claim spends_reflexes(old @reflexes, result, @reflexes)
+  claim every stopped: Flight {
+    result.count_of(:intercepted(stopped))
+      <= if pending.has(stopped) and flight.can_intercept(stopped) { 1 } else { 0 }
+  }
 
   match flight.cargo {
     :thrown(prop) => @receive(flight.target, prop, flight.due, pending)
