@@ -1,8 +1,8 @@
 // Lets time run: takes whatever arrives next, until nothing is moving.
 import ./arrangement { Arrangement }
-import ./cast { Figure }
-import ./flight { Flight, heading, headings, reflex }
-import ./room { Incident, Room, are_sound, launched_flights, launches_of }
+import ./cast { Figure, Prop }
+import ./flight { Flight, heading, headings, in_flight, reflex }
+import ./room { Incident, Room, are_sound, landings, launched_flights, launches_of, stops_add_up }
 
 // One arrival and its consequences.
 pub data Beat { flight: Flight, incidents: List<Incident> }
@@ -24,10 +24,14 @@ spec fn times_ended(flight: Flight, beats: [Beat]) -> Int {
     + beats.sum(beat => beat.incidents.count_of(:intercepted(flight)))
 }
 
+spec fn times_landed(prop: Prop, beats: [Beat]) -> Int {
+  beats.sum(beat => landings(prop, beat.flight.cargo, beat.incidents))
+}
+
 spec fn has_cause(beat: Beat) -> Bool {
   every stopped: Flight {
     if beat.incidents.has(:intercepted(stopped)) {
-      beat.flight.can_intercept(stopped) and beat.flight.due <= stopped.due
+      stopped.can_be_stopped_at(beat.flight.target) and beat.flight.due <= stopped.due
     }
   }
 }
@@ -63,6 +67,11 @@ pub fn play(arrangement: Arrangement) -> Evening uses nothing {
       or reflex(arrangement, flight.source) == flight.route()
   }
 
+  // Each thing ends in just one place: with one person, or where one incident left it.
+  claim every prop: Prop {
+    result.aftermath.owners(prop) + times_landed(prop, result.beats) == 1
+  }
+
   claim is_in_order(result.beats)
   claim terminates
 
@@ -73,6 +82,16 @@ pub fn play(arrangement: Arrangement) -> Evening uses nothing {
       if heading(arrangement, figure) is some(flight) {
         pending.has(flight) or is_settled(flight, beats)
       }
+    }
+
+    // After each arrival too, each thing is in just one place, which may be the air.
+    invariant every prop: Prop {
+      in_flight(prop, pending) + room.owners(prop) + times_landed(prop, beats) == 1
+    }
+
+    invariant room.backs_offers(pending, [])
+    invariant every flight in pending {
+      if flight.cargo is :offered(_) { heading(arrangement, :edwin) == flight }
     }
 
     invariant are_sound(pending)
@@ -96,13 +115,22 @@ pub fn play(arrangement: Arrangement) -> Evening uses nothing {
 
     prove every each: Flight { times_begun(each, arrangement, beats) <= 1 }
     prove every each: Flight { pending.count_of(each) <= 1 }
+    prove if pending[next].cargo is :offered(token) { room.is_holding(:edwin, token) }
     spec all_moving = pending
     flight = pending.remove(next)
     prove every each: Flight {
       pending.count_of(each) + (if each == flight { 1 } else { 0 }) == all_moving.count_of(each)
     }
 
+    prove all_moving.has(flight) and not pending.has(flight)
+    prove every other in pending { all_moving.has(other) }
+    prove every each: Flight { pending.count_of(each) <= 1 }
     incidents = room.arrive(flight, pending)
+    prove every each: Flight {
+      incidents.count_of(:intercepted(each)) <= pending.count_of(each)
+    }
+
+    prove room.backs_offers(pending, incidents)
     spec others = pending
     pending.retain(other => not incidents.has(:intercepted(other)))
     prove every each: Flight {
@@ -114,6 +142,8 @@ pub fn play(arrangement: Arrangement) -> Evening uses nothing {
       pending.count_of(each) + incidents.count_of(:intercepted(each)) == others.count_of(each)
     }
 
+    proof stops_add_up(others, incidents, pending)
+    prove room.backs_offers(pending, [])
     pending += launched_flights(incidents)
     beats.push(Beat { flight, incidents })
   }

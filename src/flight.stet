@@ -24,13 +24,14 @@ pub spec fn Flight.is_sound(self) -> Bool {
 // The reflex that it would take to set this off.
 pub spec fn Flight.route(self) -> Reflex { Reflex { figure: @source, target: @target } }
 
-// What counts as a cause. Anything that has been thrown is out of reach, unless it's in midair.
-pub spec fn Flight.can_intercept(self, stopped: Flight) -> Bool {
-  match stopped.cargo {
-    :thrown(_) => stopped.source == :midair and @target == :midair
-    :offered(_) => @target is :edwin | :gong
-    :colonel => @target == :colonel
-    :dog => @target == :dog
+// Whether something that arrives at `struck` could cut this flight short. Of the things that are
+// thrown, only the one that's passing through midair can be hit.
+pub spec fn Flight.can_be_stopped_at(self, struck: Figure) -> Bool {
+  match @cargo {
+    :thrown(_) => @source == :midair and struck == :midair
+    :offered(_) => struck is :edwin | :gong
+    :colonel => struck == :colonel
+    :dog => struck == :dog
     :trolley => false
   }
 }
@@ -64,6 +65,13 @@ pub fn heading(arrangement: Arrangement, figure: Figure) -> Flight? {
     flight.source == figure and flight.is_sound() and reflex(arrangement, figure) != flight.route()
   }
 
+  claim every prop: Prop {
+    if result is some(flight)
+        and (flight.cargo == :thrown(prop) or flight.cargo == :offered(prop)) {
+      arrangement.holder(prop) == figure
+    }
+  }
+
   target = try arrangement.aim(figure)
   cargo = try cargo_of(arrangement, figure)
   nudge = arrangement.nudge(figure)
@@ -87,14 +95,36 @@ pub fn reflex(arrangement: Arrangement, figure: Figure) -> Reflex? {
   Reflex { figure, target }
 }
 
+pub spec fn starts_in_the_air(arrangement: Arrangement, prop: Prop) -> Bool {
+  heading(arrangement, arrangement.holder(prop))?.cargo == :thrown(prop)
+}
+
+pub spec fn in_flight(prop: Prop, flights: [Flight]) -> Int {
+  flights.count(flight => flight.cargo == :thrown(prop))
+}
+
 // Everything that's moving when time resumes.
 pub fn headings(arrangement: Arrangement) -> List<Flight> {
+  claim every flight in result { heading(arrangement, flight.source) == flight }
   claim every flight: Flight {
     result.count_of(flight) == if heading(arrangement, flight.source) == flight { 1 } else { 0 }
   }
 
+  claim every prop: Prop {
+    in_flight(prop, result) == if starts_in_the_air(arrangement, prop) { 1 } else { 0 }
+  }
+
   var flights = List<Flight>()
   for at, figure in Figure.all {
+    invariant every prop: Prop {
+      in_flight(prop, flights)
+        == if Int(arrangement.holder(prop)) < at and starts_in_the_air(arrangement, prop) {
+          1
+        } else {
+          0
+        }
+    }
+
     invariant every flight: Flight {
       flights.count_of(flight)
         == if Int(flight.source) < at and heading(arrangement, flight.source) == flight {

@@ -1,7 +1,9 @@
 // The room once time is running, and what happens when one thing arrives somewhere.
+part ledger
+
 import ./arrangement { Arrangement }
 import ./cast { Figure, Prop, Tick }
-import ./flight { Cargo, Flight, Reflex, heading, reflex, reflexes }
+import ./flight { Cargo, Flight, Reflex, heading, in_flight, reflex, reflexes, starts_in_the_air }
 
 // What the evening can do to a person.
 pub type Mark = soaked | alight | singed | gravy | caked | bruised | pinched
@@ -46,8 +48,9 @@ pub fn launched_flights(incidents: [Incident]) -> List<Flight> {
   }
 
   claim every flight: Flight { result.count_of(flight) == launches_of(flight, incidents) }
+  claim every prop: Prop { in_flight(prop, result) == throws(prop, incidents) }
   claim if launches_soundly(incidents) {
-    every flight in result { flight.is_sound() }
+    every flight in result { flight.is_sound() and flight.cargo is not :offered(_) }
   }
 
   var flights = List<Flight>()
@@ -56,40 +59,6 @@ pub fn launched_flights(incidents: [Incident]) -> List<Flight> {
   }
 
   flights
-}
-
-spec fn launches(incidents: [Incident]) -> Int {
-  incidents.count(incident => incident is :launched(_, _))
-}
-
-spec fn launches_after(now: Tick, incidents: [Incident]) -> Bool {
-  every incident in incidents {
-    if incident is :launched(_, flight) { flight.due > now }
-  }
-}
-
-pub spec fn launches_of(flight: Flight, incidents: [Incident]) -> Int {
-  incidents.count(incident => incident is :launched(_, next) and next == flight)
-}
-
-spec fn launches_soundly(incidents: [Incident]) -> Bool {
-  every incident in incidents {
-    if incident is :launched(_, flight) {
-      flight.is_sound() and flight.cargo is :thrown(_) | :trolley
-    }
-  }
-}
-
-// Whatever is set off uses up a reflex that points the same way.
-spec fn spends_reflexes(before: [Reflex], incidents: [Incident], after: [Reflex]) -> Bool {
-  every flight: Flight {
-    launches_of(flight, incidents) + after.count_of(flight.route())
-      <= before.count_of(flight.route())
-  }
-}
-
-pub spec fn are_sound(flights: [Flight]) -> Bool {
-  every flight in flights { flight.is_sound() }
 }
 
 pub type Room {
@@ -102,7 +71,9 @@ pub type Room {
   kept: List<(Figure, Prop)> = [],
   pub readonly engaged_to: List<Figure> = [],
 }
+  // Only people hold things, and nobody holds two.
   claim every hand in @hands { hand.0.is_person }
+  claim every person: Figure { @hands.count(hand => hand.0 == person) <= 1 }
   claim every each in @reflexes { each.figure != :colonel }
 
 pub fn Room.new(arrangement: Arrangement) -> Room {
@@ -111,8 +82,26 @@ pub fn Room.new(arrangement: Arrangement) -> Room {
       <= if reflex(arrangement, route.figure) == route { 1 } else { 0 }
   }
 
+  claim every prop: Prop {
+    result.owners(prop) == if starts_in_the_air(arrangement, prop) { 0 } else { 1 }
+  }
+
+  claim every prop: Prop {
+    starts_in_the_air(arrangement, prop) or result.hands.has((arrangement.holder(prop), prop))
+  }
+
   var hands = List<(Figure, Prop)>()
-  for prop in Prop.all {
+  for at, prop in Prop.all {
+    invariant every hand in hands {
+      hand.0.is_person and Int(hand.1) < at and hand.0 == arrangement.holder(hand.1)
+    }
+
+    invariant every person: Figure { hands.count(hand => hand.0 == person) <= 1 }
+    invariant every each: Prop {
+      hands.count(hand => hand.1 == each)
+        == if Int(each) < at and not starts_in_the_air(arrangement, each) { 1 } else { 0 }
+    }
+
     holder = arrangement.holder(prop)
     if heading(arrangement, holder)?.cargo != :thrown(prop) { hands.push((holder, prop)) }
   }
@@ -132,7 +121,22 @@ fn Room.held_by(self, figure: Figure) -> Prop? {
   @hands.first_where(((holder, _)) => holder == figure)?.1
 }
 
-fn Room.empty_hands(edit self, figure: Figure) { @hands.retain(((holder, _)) => holder != figure) }
+fn Room.empty_hands(edit self, figure: Figure) {
+  claim every prop: Prop {
+    @owners(prop)
+      == (old self).owners(prop) - if (old self).held_by(figure) == prop { 1 } else { 0 }
+  }
+
+  prove every prop: Prop { (@held_by(figure) == prop) == @hands.has((figure, prop)) }
+  prove every prop: Prop {
+    @hands.filter(hand => hand.0 != figure).count(hand => hand.1 == prop)
+      == @hands.count(hand => hand.1 == prop) - if @hands.has((figure, prop)) { 1 } else { 0 }
+  } by {
+    lets_go_of_one(@hands, figure, prop)
+  }
+
+  @hands.retain(((holder, _)) => holder != figure)
+}
 
 // Uses up a figure's reflex to send something on its way, if it still has one.
 fn Room.launch(edit self, source: Figure, cargo: Cargo, now: Tick) -> Flight? {
@@ -164,16 +168,10 @@ fn interruption(pending: [Flight], figure: Figure) -> List<Incident> {
 // A startled person throws whatever they're holding.
 fn Room.startle(edit self, figure: Figure, now: Tick, pending: [Flight]) -> List<Incident> {
   proved require are_sound(pending)
-  claim launches(result) + @reflexes.size <= old @reflexes.size
-  claim launches_after(now, result) and launches_soundly(result)
-  claim spends_reflexes(old @reflexes, result, @reflexes)
+  claim is_orderly(old self, figure, now, pending, result, self)
+  claim only_throws(old self, result, self)
   claim every stopped: Flight {
-    result.count_of(:intercepted(stopped))
-      <= if figure == :edwin and pending.has(stopped) and stopped.cargo is :offered(_) {
-        1
-      } else {
-        0
-      }
+    if result.has(:intercepted(stopped)) { figure == :edwin and stopped.cargo is :offered(_) }
   }
 
   prop = @held_by(figure) else return []
@@ -184,26 +182,16 @@ fn Room.startle(edit self, figure: Figure, now: Tick, pending: [Flight]) -> List
 
 fn Room.ring_gong(edit self, now: Tick, pending: [Flight]) -> List<Incident> {
   proved require are_sound(pending)
-  claim launches(result) + @reflexes.size <= old @reflexes.size
-  claim launches_after(now, result) and launches_soundly(result)
-  claim spends_reflexes(old @reflexes, result, @reflexes)
-  claim every stopped: Flight {
-    result.count_of(:intercepted(stopped))
-      <= if pending.has(stopped) and stopped.cargo is :offered(_) { 1 } else { 0 }
-  }
+  claim is_orderly(old self, :gong, now, pending, result, self)
+  claim every cargo: Cargo { conserves(old self, cargo, result, self) }
 
   var incidents: List<Incident> = [:gong_rung]
   for at, figure in Figure.all {
+    invariant is_orderly(old self, :gong, now, pending, incidents, self)
+    invariant every cargo: Cargo { conserves(old self, cargo, incidents, self) }
     invariant every stopped: Flight {
-      incidents.count_of(:intercepted(stopped))
-        <= if at > Int(Figure.edwin) and pending.has(stopped) and stopped.cargo is :offered(_) {
-          1
-        } else {
-          0
-        }
+      at > Int(Figure.edwin) or not incidents.has(:intercepted(stopped))
     }
-
-    invariant spends_reflexes(old @reflexes, incidents, @reflexes)
 
     incidents += @startle(figure, now, pending)
   }
@@ -238,6 +226,8 @@ fn Room.reach_person(
   pending: [Flight],
 ) -> List<Incident> {
   proved require person.is_person and are_sound(pending)
+  claim is_orderly(old self, person, now, pending, result, self)
+  claim conserves(old self, :thrown(prop), result, self)
 
   // The Colonel can't catch while he's tipping, and any blow rocks him upright.
   if person == :colonel and unfinished_journey(pending, person) is some(fall) {
@@ -281,6 +271,9 @@ fn Room.reach_person(
 }
 
 fn Room.reach_midair(edit self, now: Tick, pending: [Flight]) -> List<Incident> {
+  claim is_orderly(old self, :midair, now, pending, result, self)
+  claim every prop: Prop { conserves(old self, :thrown(prop), result, self) }
+
   passing = pending.first_where(flight => flight.source == :midair) else return [:missed]
   :thrown(prop) = passing.cargo else panic("only props fly through midair")
 
@@ -312,6 +305,8 @@ fn Room.receive(
   pending: [Flight],
 ) -> List<Incident> {
   proved require are_sound(pending)
+  claim is_orderly(old self, target, now, pending, result, self)
+  claim conserves(old self, :thrown(prop), result, self)
 
   match target {
     :midair => @reach_midair(now, pending)
@@ -327,6 +322,8 @@ fn Room.receive(
 
 fn Room.topple_colonel(edit self, target: Figure, now: Tick, pending: [Flight]) -> List<Incident> {
   proved require are_sound(pending)
+  claim is_orderly(old self, target, now, pending, result, self)
+  claim conserves(old self, :colonel, result, self)
 
   @marks.push((:colonel, :bruised))
   var incidents: List<Incident> = [:toppled]
@@ -345,6 +342,8 @@ fn Room.topple_colonel(edit self, target: Figure, now: Tick, pending: [Flight]) 
 // Nobody can catch a trolley, but it can prop up a chair.
 fn Room.stop_trolley(edit self, person: Figure, now: Tick, pending: [Flight]) -> List<Incident> {
   proved require are_sound(pending)
+  claim is_orderly(old self, person, now, pending, result, self)
+  claim conserves(old self, :trolley, result, self)
 
   if person == :colonel and unfinished_journey(pending, person) is some(fall) {
     return [:wedged, :intercepted(fall)]
@@ -357,6 +356,8 @@ fn Room.stop_trolley(edit self, person: Figure, now: Tick, pending: [Flight]) ->
 
 fn Room.land_dog(edit self, person: Figure, now: Tick, pending: [Flight]) -> List<Incident> {
   proved require are_sound(pending)
+  claim is_orderly(old self, person, now, pending, result, self)
+  claim conserves(old self, :dog, result, self)
 
   held = @held_by(person) else return [:caught]
   if not is_mouthful(held) { return [Incident.pounced] + @startle(person, now, pending) }
@@ -366,6 +367,11 @@ fn Room.land_dog(edit self, person: Figure, now: Tick, pending: [Flight]) -> Lis
 
 // Anyone will have Edwin, with any token, unless they're in no state to be asked.
 fn Room.propose(edit self, person: Figure, token: Prop) -> List<Incident> {
+  proved require @is_holding(:edwin, token)
+  claim conserves(old self, :offered(token), result, self)
+  claim @reflexes == old @reflexes
+  claim result == [:refused] or result == [:accepted] or result == [:accepted, :ring_put_on]
+
   if @is_marked(person) { return [:refused] }
   @empty_hands(:edwin)
   @engage(person, token)
@@ -378,13 +384,12 @@ fn Room.propose(edit self, person: Figure, token: Prop) -> List<Incident> {
 // What happens when a flight arrives, in order. `pending` is everything else that's on its way.
 pub fn Room.arrive(edit self, flight: Flight, pending: [Flight]) -> List<Incident> {
   proved require are_sound(pending)
-  claim launches(result) + @reflexes.size <= old @reflexes.size
-  claim launches_after(flight.due, result) and launches_soundly(result)
-  claim spends_reflexes(old @reflexes, result, @reflexes)
-  claim every stopped: Flight {
-    result.count_of(:intercepted(stopped))
-      <= if pending.has(stopped) and flight.can_intercept(stopped) { 1 } else { 0 }
+  proved require if flight.cargo is :offered(token) {
+    @is_holding(:edwin, token) and every other in pending { other.cargo is not :offered(_) }
   }
+
+  claim is_orderly(old self, flight.target, flight.due, pending, result, self)
+  claim conserves(old self, flight.cargo, result, self)
 
   match flight.cargo {
     :thrown(prop) => @receive(flight.target, prop, flight.due, pending)
