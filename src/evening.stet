@@ -1,8 +1,12 @@
 // Lets time run: takes whatever arrives next, until nothing is moving.
+part proofs/pending
+
 import ./arrangement { Arrangement }
 import ./cast { Figure, Prop }
 import ./flight { Flight, heading, headings, in_flight, reflex }
-import ./room { Incident, Room, are_sound, landings, launched_flights, launches_of, stops_add_up }
+import ./room {
+  Incident, Room, are_sound, landings, launched_flights, launches_of, stops, stops_add_up,
+}
 
 // One arrival and its consequences.
 pub data Beat { flight: Flight, incidents: List<Incident> }
@@ -114,35 +118,17 @@ pub fn play(arrangement: Arrangement) -> Evening uses nothing {
     decreases pending.size + room.reflexes.size
 
     prove every each: Flight { times_begun(each, arrangement, beats) <= 1 }
-    prove every each: Flight { pending.count_of(each) <= 1 }
     prove if pending[next].cargo is :offered(token) { room.is_holding(:edwin, token) }
-    spec all_moving = pending
+    proof taking_one(pending, next)
     flight = pending.remove(next)
-    prove every each: Flight {
-      pending.count_of(each) + (if each == flight { 1 } else { 0 }) == all_moving.count_of(each)
-    }
-
-    prove all_moving.has(flight) and not pending.has(flight)
-    prove every other in pending { all_moving.has(other) }
-    prove every each: Flight { pending.count_of(each) <= 1 }
     incidents = room.arrive(flight, pending)
     prove every each: Flight {
       incidents.count_of(:intercepted(each)) <= pending.count_of(each)
     }
 
-    prove room.backs_offers(pending, incidents)
     spec others = pending
     pending.retain(other => not incidents.has(:intercepted(other)))
-    prove every each: Flight {
-      pending.count_of(each)
-        == if incidents.has(:intercepted(each)) { 0 } else { others.count_of(each) }
-    }
-
-    prove every each: Flight {
-      pending.count_of(each) + incidents.count_of(:intercepted(each)) == others.count_of(each)
-    }
-
-    proof stops_add_up(others, incidents, pending)
+    proof dropping_the_intercepted(others, incidents, pending)
     prove room.backs_offers(pending, [])
     pending += launched_flights(incidents)
     beats.push(Beat { flight, incidents })

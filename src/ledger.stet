@@ -152,9 +152,6 @@ pub proof fn stops_add_up(before: [Flight], incidents: [Incident], after: [Fligh
   }
 
   prove is_permutation(after + interceptions(incidents), before)
-  prove every prop: Prop {
-    in_flight(prop, after + interceptions(incidents)) == in_flight(prop, before)
-  }
 }
 
 // Someone who holds one thing at most lets go of just that.

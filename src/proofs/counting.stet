@@ -49,10 +49,7 @@ proof fn one_swap_costs_one(holders: [Figure], one: Int, other: Int, from: Int) 
 
   if from == prop_count { return }
   changed = swapped(holders, one, other)
-  if one == other {
-    prove changed == holders
-    return
-  }
+  if one == other { return }
 
   home = Prop.all[from].home
   lodger = holders.find(home) else from
@@ -61,8 +58,6 @@ proof fn one_swap_costs_one(holders: [Figure], one: Int, other: Int, from: Int) 
   new_next = swapped(changed, from, new_lodger)
   prove are_distinct(next)
   if not holders.has(home) {
-    prove not changed.has(home)
-    prove next == holders and new_next == changed
     one_swap_costs_one(next, one, other, from + 1)
     return
   }
@@ -75,6 +70,7 @@ proof fn one_swap_costs_one(holders: [Figure], one: Int, other: Int, from: Int) 
     prove new_next == swapped(next, one, other)
     one_swap_costs_one(next, one, other, from + 1)
   } else if lodger == one or lodger == other {
+    // The extra swap either did this step's work or undid it.
     prove new_next == next
   } else {
     partner = if one == from { other } else { one }
@@ -106,12 +102,6 @@ proof fn one_adjustment_costs_one(before: Arrangement, adjustment: Adjustment, a
   claim after.cost() <= before.cost() + 1
 
   one_touch_costs_one(before, adjustment, after, figure_count)
-  prove every at in 0..prop_count { Int(Prop.all[at]) == at }
 
-  if adjustment is :swap(one, other) {
-    prove after.holders == swapped(before.holders, Int(one), Int(other))
-    one_swap_costs_one(before.holders, Int(one), Int(other), 0)
-  } else {
-    prove after.holders == before.holders
-  }
+  if adjustment is :swap(one, other) { one_swap_costs_one(before.holders, Int(one), Int(other), 0) }
 }
