@@ -56,7 +56,6 @@ proof fn one_swap_costs_one(holders: [Figure], one: Int, other: Int, from: Int) 
   new_lodger = changed.find(home) else from
   next = swapped(holders, from, lodger)
   new_next = swapped(changed, from, new_lodger)
-  prove are_distinct(next)
   if not holders.has(home) {
     one_swap_costs_one(next, one, other, from + 1)
     return
@@ -64,7 +63,6 @@ proof fn one_swap_costs_one(holders: [Figure], one: Int, other: Int, from: Int) 
 
   moved = if lodger == one { other } else if lodger == other { one } else { lodger }
   prove changed[moved] == home
-  prove are_distinct(changed)
   prove new_lodger == moved
   if one != from and other != from {
     prove new_next == swapped(next, one, other)

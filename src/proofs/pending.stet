@@ -31,10 +31,5 @@ proof fn dropping_the_intercepted(before: [Flight], incidents: [Incident], after
     in_flight(prop, after) + stops(prop, incidents) == in_flight(prop, before)
   }
 
-  prove every each: Flight {
-    after.count_of(each)
-      == if incidents.has(:intercepted(each)) { 0 } else { before.count_of(each) }
-  }
-
   stops_add_up(before, incidents, after)
 }
