@@ -61,6 +61,16 @@ fn cargo_of(arrangement: Arrangement, figure: Figure) -> Cargo? {
 
 // The journey that a figure or its load has already begun, or none if it's still.
 pub fn heading(arrangement: Arrangement, figure: Figure) -> Flight? {
+  // Five things are found moving, a forward nudge sets off any other, and each goes the way it
+  // faces.
+  claim (result is not none) == match figure {
+    :midair | :bottle | :edwin | :colonel | :dog => true
+    :tank | :gong => false
+    else => arrangement.nudge(figure) == :forward
+  }
+
+  claim if result is some(flight) { arrangement.aim(figure) == flight.target }
+
   claim if result is some(flight) {
     flight.source == figure and flight.is_sound() and reflex(arrangement, figure) != flight.route()
   }
