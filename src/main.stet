@@ -11,16 +11,19 @@ data Options {}
 
 Options is cli.Cli
 
+// An entry in a list stays indented, and its later lines hang below its first.
+fn show_wrapped(line: Str) {
+  (first, hanging): (Str, Str) = if line.starts_with("  ") { ("  ", "    ") } else { ("", "") }
+  width = F64(line_width - hanging.size)
+  for at, piece in wrapping.at_spaces(line.trim_start(), width, text => F64(text.char_count())) {
+    Console.print("{if at == 0 { first } else { hanging }}{piece}")
+  }
+}
+
 // Lines that already fit are left alone, so that the map and the lists keep their spacing.
 fn show(reply: Str) {
   for line in reply.lines() {
-    if line.char_count() <= line_width {
-      Console.print(line)
-    } else {
-      for piece in wrapping.at_spaces(line, F64(line_width), text => F64(text.char_count())) {
-        Console.print(piece)
-      }
-    }
+    if line.char_count() <= line_width { Console.print(line) } else { show_wrapped(line) }
   }
 
   Console.print("")

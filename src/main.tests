@@ -14,6 +14,14 @@ test "it answers each line, and stops at quit or at the end of the input" with s
   })
 }
 
+test "a long entry on the pad keeps its indent" with scenarios {
+  with_game(() => {
+    expect run_command("", input: "x beatrice\npad\n").stdout.ends_with(
+      "\n  If Beatrice is startled while she still has the bouquet, she will throw it\n    at the Colonel.\n\n"
+    )
+  })
+}
+
 test "at a terminal, it prompts and answers before the next line is typed" with scenarios {
   with_game(() => {
     process = start_command("", has_terminal: true)
