@@ -31,6 +31,10 @@
 - Soup puts out a fire, whichever comes first, but the person is still a casualty.
 - A proposal is refused by anyone who is a casualty by then, and otherwise accepted, whatever is
   offered. Beatrice is also engaged if she catches the ring.
+- A thing that isn't caught, served or batted stays where it hit, and takes no further part. The
+  story doesn't mention it again.
+- When a name has several words, the last decides, so `turn cork colonel` turns the Colonel.
 - Where the waiter stands has no effect on the evening.
 - The aftermath may run a little past one second.
-- Replies are wrapped at 78 columns. The `> ` prompt appears only at a terminal.
+- Replies are wrapped at 78 columns, and a list's entries keep their indent.
+  The `> ` prompt appears only at a terminal.

@@ -33,31 +33,49 @@ Empty hands catch things. Someone with full hands is hit, and throws what they w
 nobody throws twice. The rest is there to be examined. Nothing is saved between runs.
 
 ## What's proved
-- Only turning, nudging, swapping, `undo` and `reset` change the frozen room, and a command that's
-  refused leaves it alone. An adjustment that's accepted moves what it names as asked, and nothing
-  else. Understanding the typed words, and choosing what to refuse, are only tested.
-- Two adjustments make the same arrangement in either order, unless both turn the same thing, both
-  nudge it or both swap it. The compiler checks that an evening is worked out from the arrangement
-  alone, with no clock or randomness.
-- Everything that's moving when time resumes arrives where and when its heading says, unless an
-  event that comes no later is recorded as intercepting it. Putting headings and events into words
-  is only tested.
-- Events come in time order, and every evening ends.
+Each proof is about a command or an evening that doesn't panic. That none does is only tested.
 
-## What's tested, or checked as it runs
-The limit of three is checked at each adjustment. The tests play every arrangement within that
-limit, about 77,000 of them, and check that:
-- nothing panics, nothing is in two places or is thrown by someone who isn't holding it, and all
-  that's thrown comes down;
-- each forecast's words come true unless it's intercepted, and what's set off later goes where the
-  forecast said that it would;
-- the story is one sentence that names each arrival in order;
-- every ending can be reached, and a perfect evening takes all three adjustments.
+- **Only what you name moves.** A turn, nudge or swap either changes nothing, or moves what it names
+  as asked and nothing else. `undo` restores the room from before the last change that hasn't been
+  undone, and `reset` restores it as it was found. No other command changes it, and nor does a line
+  that isn't understood. Reading your words as a command is only tested.
+- **You get three adjustments.** The room is never more than three from how it was found, and no
+  adjustment counts for more than one. One that's possible is made if you have one to spare, or if
+  it leaves you within three. The turns that are possible are those listed in src/cast.stet.
+- **The order doesn't matter.** Two adjustments that are accepted in either order make the same
+  arrangement in both, unless both turn the same thing, both nudge it or both swap it. Every word of
+  the reply to `resume` depends only on where things are, which way they face and how they're nudged.
+- **Headings come true.** Whatever is moving when time resumes, or is set off later, either arrives
+  where and when its heading says or is intercepted. Just one of those happens, just once, and nothing
+  else arrives. What's set off later goes the way that was fixed for it while time was stopped.
+- **An interception has a cause.** Something has arrived first, or in the same instant: at the
+  Colonel to stop his fall, at the dog to stop his leap, in midair to stop what's passing there, or at
+  Edwin or the gong to stop the proposal. Nothing else can be intercepted.
+- **Nothing vanishes or is in two places.** After each arrival, each of the nine small things is in
+  just one place: in the air, with one person, or where one recorded event left it. Nobody has two in
+  their hands. That it's the right person, or the right event, is only tested.
+- **Events come in time order,** and every evening ends.
 
-Particular catches and spills, the scoring and the commands have example tests.
+The last four stop at the headings and the list of events. Putting those into words is only tested.
+
+## What's tested
+The tests play all 77,131 arrangements within the limit, count them a second way, and check that:
+- nothing panics, and each thing moves from where it was last seen and ends where the events left it;
+- nobody throws twice, and of two things that arrive together, the first to set off is first;
+- each forecast's words come true unless it's intercepted, including those that begin with "If";
+- what you're told of the gong, the violin, the tray, empty hands, the dog, the Colonel's chair and
+  the air above the aisle is what happens;
+- the story is one sentence that names each arrival in order, and tells with it what that arrival
+  intercepted, set off or stole;
+- every ending can be reached, and there are perfect evenings, which take all three adjustments.
+
+Particular catches and spills, the scoring, the pad, reading commands and printing have example tests.
 
 ## The code
 In src/, `cast` and `arrangement` are the frozen room, and `flight` works out the headings. `room`
 decides what one arrival does, `evening` runs the arrivals in order and `verdict` scores them.
 `scenery`, `story` and `report` are the prose. `command`, `game` and `notebook` run a session, and
 only `main` reads or prints.
+
+`obedience` and `ledger` define the terms of the claims on commands and arrivals, and src/proofs/ has
+lemmas. onlooker.tests follows an evening from its events alone, for the tests that play them all.
