@@ -126,6 +126,7 @@ pub fn play(arrangement: Arrangement) -> Evening uses nothing {
       incidents.count_of(:intercepted(each)) <= pending.count_of(each)
     }
 
+    prove has_cause(Beat { flight, incidents })
     spec others = pending
     pending.retain(other => not incidents.has(:intercepted(other)))
     proof dropping_the_intercepted(others, incidents, pending)
