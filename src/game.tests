@@ -1,3 +1,5 @@
+import ./helpers { every_arrangement }
+
 fn after(lines: [Str]) -> Game {
   var game = Game()
   for line in lines { _ = game.respond(line) }
@@ -106,6 +108,16 @@ test "the summary gives the ending, the stars and the casualties" {
   expect reply.contains(
     "Casualties: Edwin (pinched), Aunt Augusta (singed and soaked), the Colonel (bruised) and the critic (caked)."
   )
+}
+
+test "every reply to resume opens with the story as a paragraph, and ticks as many stars as it gives" {
+  set_time_limit(120s)
+  for arrangement in every_arrangement(3) {
+    evening = play(arrangement)
+    reply = account(arrangement, evening)
+    expect reply.starts_with("{story.tell(evening)}\n\n~ ")
+    expect reply.contains("\n{reply.count("[*]")} of 5 stars\n")
+  }
 }
 
 test "no run of commands gets more than three adjustments" (commands: List<Command>) {
