@@ -45,6 +45,18 @@ test "examining a figure offers just the turns that can then be typed" (figure: 
   }
 }
 
+test "a missing word doesn't get the wrong thing moved" {
+  line =
+    each("turn cork colonel", "turn tureen critic", "nudge dog, cork", "swap ring, cork and tray")
+  var game = Game()
+  expect game.respond(line).starts_with("Try it like this")
+  expect game == Game()
+}
+
+test "a swap that names only one thing moves nothing" {
+  expect changes_after(["swap cork with tray", "swap champagne cork"]) == [:swap(:cork, :tray)]
+}
+
 test "opposite nudges cancel" {
   expect changes_after(["nudge dog", "nudge dog back"]).is_empty()
   expect changes_after(["nudge chef", "pull chef"]).is_empty()
