@@ -47,6 +47,56 @@ test "everything can be called by the name that the game gives it" {
   for place in Place.all { expect parse("go to {place.title}") == :go(:place(place)) }
 }
 
+// Each thing under the name that the game gives it, and some under the other names that it knows.
+fn names() -> List<(Text, Noun)> {
+  var names: List<(Text, Noun)> = [
+    ("the lobster tank", :figure(:tank)),
+    ("the champagne cork", :prop(:cork)),
+    ("the soup tureen", :prop(:tureen)),
+    ("the lamb chop", :prop(:chop)),
+    ("the crêpe Suzette", :prop(:crepe)),
+    ("the Colonel's chair", :figure(:colonel)),
+    ("me", :waiter),
+  ]
+  for figure in Figure.all { names.push((figure.title, :figure(figure))) }
+  for prop in Prop.all { names.push((prop.title, :prop(prop))) }
+  for place in Place.all { names.push((place.title, :place(place))) }
+  names
+}
+
+fn understood(line: Str) -> Command? {
+  parse(line) catch _ { return none }
+}
+
+test "a command that's understood is about the things that it names, each in its place" {
+  for (first, one) in names() {
+    expect understood("swap {first}") is none
+    for (second, other) in names() {
+      expect parse("turn {first} toward {second}") == :turn(one, other)
+      expect parse("swap {first} with {second}") == :swap(one, other)
+      if one == other { continue }
+
+      // With nothing between them, two names are still two things, and neither may be dropped.
+      both = "{first} {second}"
+      if understood("swap {both}") is some(command) { expect command == :swap(one, other) }
+      for line in [
+        "{both}",
+        "go to {both}",
+        "examine {both}",
+        "turn {both}",
+        "turn {both} toward the gong",
+        "turn the cork toward {both}",
+        "nudge {both}",
+        "nudge {both} back",
+        "swap {both} with the ring",
+        "swap the ring with {both}",
+      ] {
+        expect understood(line) is none
+      }
+    }
+  }
+}
+
 test "any line is either understood or refused" (line: Text) {
   _ = parse(line) catch e {
     expect (e == :blank) == line.is_blank()
