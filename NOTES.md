@@ -33,7 +33,8 @@
   offered. Beatrice is also engaged if she catches the ring.
 - A thing that isn't caught, served or batted stays where it hit, and takes no further part. The
   story doesn't mention it again.
-- When a name has several words, the last decides, so `turn cork colonel` turns the Colonel.
+- Two names with no word between them are refused, as in `turn cork colonel`. Only a swap of two
+  one-word names, such as `swap ring cork`, needs none.
 - Where the waiter stands has no effect on the evening.
 - The aftermath may run a little past one second.
 - Replies are wrapped at 78 columns, and a list's entries keep their indent.

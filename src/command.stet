@@ -76,13 +76,25 @@ table direction_for(word: Str) -> Direction? {
 
 fn is_filler(word: Str) -> Bool { word is "the" | "a" | "table" | "dinner" | "please" }
 
-// The last word decides, so "lobster tank" is the tank, but every word has to be known.
+// The names whose words, one by one, would mean different things.
+table compound_for(name: Str) -> Noun? {
+  "air above aisle" => :figure(:midair)
+  "lobster tank"    => :figure(:tank)
+  "champagne cork"  => :prop(:cork)
+  else              => none
+}
+
+// The one thing that these words name. In "lamb chop", both mean the same thing.
+fn named_by(words: [Text]) -> Noun? {
+  if compound_for(words.join(" ")) is some(noun) { return noun }
+  first = noun_for(try words.first())
+  if words.all(word => noun_for(word) == first) { first } else { none }
+}
+
 fn parse_noun(words: [Text], example: Str) -> Noun {
-  if words.join(" ") == "air above aisle" { return :figure(:midair) }
-  last = words.last() else fail Confusion.usage(example)
-  if words.all(word => noun_for(word) is not none) and noun_for(last) is some(noun) { return noun }
-  if noun_for(words[0]) is not none { fail Confusion.usage(example) }
-  fail Confusion.unknown_noun
+  if named_by(words) is some(noun) { return noun }
+  if words.first() is some(word) and noun_for(word) is none { fail Confusion.unknown_noun }
+  fail Confusion.usage(example)
 }
 
 fn without_leading(words: [Text], word: Str) -> [Text] {
@@ -119,7 +131,7 @@ fn parse_swap(words: [Text]) -> Command {
     return :swap(parse_noun(words[..at], example), parse_noun(words[at + 1..], example))
   }
 
-  if words.size != 2 { fail Confusion.usage(example) }
+  if words.size != 2 or named_by(words) is not none { fail Confusion.usage(example) }
   :swap(parse_noun(words[..1], example), parse_noun(words[1..], example))
 }
 
