@@ -26,6 +26,11 @@ test "the story says what intercepted each thing" {
     .contains("wedges itself under him, which rocks his chair back onto all four legs")
 }
 
+test "a tureen that hits something in midair comes to rest somewhere" {
+  expect told([:swap(:tureen, :cork), :turn(:bottle, :midair)])
+    .contains("straight down at the head waiter, while the tureen lodges in the chandelier")
+}
+
 test "the Colonel still meets a trolley that was nudged away" {
   expect told([:nudge(:trolley, :forward)]).contains("rebounded just in time")
   expect told([:nudge(:trolley, :forward), :nudge(:colonel, :forward)]).contains("its tail")
