@@ -35,12 +35,12 @@ pub spec fn are_sound(flights: [Flight]) -> Bool {
   every flight in flights { flight.is_sound() }
 }
 
-// The incidents that leave a thing out of play, where it hit or with the dog.
+// The incidents that leave a thing out of play, on something solid or with the dog. Nothing can
+// rest in midair, so a collision there isn't one.
 pub spec fn landings(prop: Prop, cargo: Cargo, incidents: [Incident]) -> Int {
   incidents.count(incident => match incident {
     :stolen(mouthful) => mouthful == prop
-    :struck | :fizzled | :missed | :collided(_) | :sunk | :gong_rung | :left_to_dog =>
-      cargo == :thrown(prop)
+    :struck | :fizzled | :missed | :sunk | :gong_rung | :left_to_dog => cargo == :thrown(prop)
     :cake_lit | :cake_decorated | :cake_squashed => cargo == :thrown(prop)
     else => false
   })
