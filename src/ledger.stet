@@ -40,7 +40,8 @@ pub spec fn are_sound(flights: [Flight]) -> Bool {
 pub spec fn landings(prop: Prop, cargo: Cargo, incidents: [Incident]) -> Int {
   incidents.count(incident => match incident {
     :stolen(mouthful) => mouthful == prop
-    :struck | :fizzled | :missed | :sunk | :gong_rung | :left_to_dog => cargo == :thrown(prop)
+    :struck | :fizzled | :missed | :lodged | :sunk | :gong_rung | :left_to_dog =>
+      cargo == :thrown(prop)
     :cake_lit | :cake_decorated | :cake_squashed => cargo == :thrown(prop)
     else => false
   })

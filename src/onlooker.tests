@@ -86,7 +86,7 @@ fn Onlooker.see(edit self, incident: Incident, beat: Beat) {
 }
 
 fn is_landing(incident: Incident) -> Bool {
-  incident is :struck | :fizzled | :missed | :sunk | :gong_rung | :left_to_dog
+  incident is :struck | :fizzled | :missed | :lodged | :sunk | :gong_rung | :left_to_dog
     or incident is :cake_lit | :cake_decorated | :cake_squashed
 }
 

@@ -25,6 +25,7 @@ pub type Incident =
   | fizzled
   | missed
   | collided(Prop)
+  | lodged  // It glanced off what it collided with, into the chandelier.
   | sunk
   | gong_rung
   | left_to_dog
@@ -279,7 +280,7 @@ fn Room.reach_midair(edit self, now: Tick, pending: [Flight]) -> List<Incident> 
 
   // If it's been knocked once already, it's on its way down.
   falling = @launch(:midair, passing.cargo, now) else return [:missed]
-  [:collided(prop), :intercepted(passing), :launched(:knocked, falling)]
+  [:collided(prop), :intercepted(passing), :launched(:knocked, falling), :lodged]
 }
 
 fn Room.reach_cake(edit self, prop: Prop) -> Incident {

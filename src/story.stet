@@ -187,6 +187,7 @@ fn phrase(incident: Incident, beat: Beat, earlier: [Beat]) -> Text {
     :fizzled => ", who is by now too wet to burn"
     :missed => ", finds that it has just missed everything, and lodges in the chandelier"
     :collided(prop) => " and meets {prop.title} there"
+    :lodged => ", while {prop_of(flight).title} lodges in the chandelier"
     :sunk => splash(prop_of(flight))
     :gong_rung if flight.cargo == :colonel => ", and the gong says BONG"
     :gong_rung => ", which says BONG"
