@@ -23,6 +23,11 @@ test "the endings that are one or two adjustments away" {
   expect judge([:nudge(:edwin, :forward), :swap(:ring, :lobster)]).1 == :odd_token
 }
 
+test "the soup gets no credit for a Colonel who is wet from the aquarium" {
+  expect judge([:swap(:chop, :crepe), :turn(:colonel, :tank), :turn(:critic, :colonel)]).1
+    == :colonel_dunked
+}
+
 test "every ending can be had, and a perfect evening takes all three adjustments" {
   set_time_limit(120s)
   var endings = Set<Ending>(), perfect = 0
