@@ -55,6 +55,23 @@ fn arrives(evening: Evening, cargo: Cargo, target: Figure) -> Bool {
   evening.beats.any(beat => beat.flight.cargo == cargo and beat.flight.target == target)
 }
 
+// Someone who is too wet to burn may owe it to the aquarium.
+fn soup_beats_fire(evening: Evening) -> Bool {
+  var in_the_soup = List<Figure>()
+  for beat in evening.beats {
+    person = beat.flight.target
+    if beat.flight.cargo == :thrown(:tureen) and beat.incidents.has(:struck) {
+      in_the_soup.push(person)
+    }
+
+    if in_the_soup.has(person) and beat.incidents.any(each => each is :doused | :fizzled) {
+      return true
+    }
+  }
+
+  false
+}
+
 fn Ending.fits(self, evening: Evening) -> Bool {
   room = evening.aftermath
   match self {
@@ -66,7 +83,7 @@ fn Ending.fits(self, evening: Evening) -> Bool {
     :ring_swallowed =>
       arrives(evening, :thrown(:ring), :dog) or count_of(evening, :stolen(:ring)) > 0
     :ring_caught => room.engaged_to.has(:beatrice) and count_of(evening, :accepted) == 0
-    :fire_brigade => count_of(evening, :doused) + count_of(evening, :fizzled) > 0
+    :fire_brigade => soup_beats_fire(evening)
     :new_dessert => room.cake == :flambeed
     :juggling => count_of(evening, :caught) >= 4
     :colonel_dunked => arrives(evening, :colonel, :tank)
