@@ -31,6 +31,17 @@ test "a tureen that hits something in midair comes to rest somewhere" {
     .contains("straight down at the head waiter, while the tureen lodges in the chandelier")
 }
 
+test "Beatrice doesn't put Edwin off when she's already engaged to him" {
+  story = told([:swap(:ring, :lobster), :turn(:aunt, :beatrice)])
+  expect story.contains("has it on her finger") and not story.contains("Not now, Edwin")
+}
+
+test "Beatrice doesn't answer before anyone can ask when Edwin has just asked" {
+  story = told([:swap(:ring, :tray), :turn(:bottle, :dog)])
+  expect story.contains("holds out the tray to Beatrice") and story.contains("has it on her finger")
+  expect not story.contains("before anyone can ask")
+}
+
 test "the Colonel still meets a trolley that was nudged away" {
   expect told([:nudge(:trolley, :forward)]).contains("rebounded just in time")
   expect told([:nudge(:trolley, :forward), :nudge(:colonel, :forward)]).contains("its tail")
