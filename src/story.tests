@@ -133,3 +133,22 @@ test "every story says what was set off or stolen, and where it went" {
     }
   }
 }
+
+test "in every story, each answer follows from the ones before, and the last one is what's scored" {
+  set_time_limit(120s)
+  yeses: List<Str> = ["says yes", "not going to quibble", "and accepts", "has it on her finger"]
+  for arrangement in every_arrangement(3) {
+    evening = play(arrangement)
+    var asked = Set<Figure>(), willing = Set<Figure>()
+    for at, words in consequences(evening) {
+      flight = evening.beats[at].flight
+      person = flight.target
+      if flight.cargo is :offered(_) { asked.add(person) }
+      if words.contains("before anyone can ask") { expect not asked.has(person) }
+      if words.contains("Not now, Edwin") { expect not willing.has(person) }
+      if yeses.any(yes => words.contains(yes)) { willing.add(person) }
+    }
+
+    expect willing == Set.of(evening.aftermath.engaged_to)
+  }
+}
