@@ -30,7 +30,8 @@
   Nobody can catch the trolley.
 - Soup puts out a fire, whichever comes first, but the person is still a casualty.
 - A proposal is refused by anyone who is a casualty by then, and otherwise accepted, whatever is
-  offered. Beatrice is also engaged if she catches the ring.
+  offered. Beatrice is also engaged if she catches the ring, whatever she says to a proposal before
+  or after.
 - A thing that isn't caught, served or batted stays by what it hit, and takes no further part. The
   story doesn't mention it again. One that's sent into midair ends up in the chandelier.
 - Two names with no word between them are refused, as in `turn cork colonel`. Only a swap of two

@@ -168,6 +168,10 @@ fn crash(beat: Beat, earlier: [Beat]) -> Str {
   }
 }
 
+fn happened_to(figure: Figure, incident: Incident, beats: [Beat]) -> Bool {
+  beats.any(beat => beat.flight.target == figure and beat.incidents.has(incident))
+}
+
 fn phrase(incident: Incident, beat: Beat, earlier: [Beat]) -> Text {
   flight = beat.flight
   target = flight.target
@@ -181,6 +185,10 @@ fn phrase(incident: Incident, beat: Beat, earlier: [Beat]) -> Text {
       " and lands dead centre on the tray, which {words.they} sets down as if it had been ordered"
     :ring_put_on if flight.cargo is :offered(_) =>
       ", and puts on the ring that she happens to be holding"
+    :ring_put_on if happened_to(target, :accepted, earlier) =>
+      ", and has it on her finger, which makes it official"
+    :ring_put_on if happened_to(target, :refused, earlier) =>
+      ", and has it on her finger and finds that now will do after all"
     :ring_put_on => ", and has it on her finger and the answer out before anyone can ask"
     :struck => blow(prop_of(flight), target)
     :doused => ", which does at least put out {words.their} {kindling(target)}"
@@ -202,6 +210,8 @@ fn phrase(incident: Incident, beat: Beat, earlier: [Beat]) -> Text {
       ", lifts {prop.title} out of {words.their} hand in passing and swallows it whole"
     :pounced => " and goes for {words.their} ear with his tongue"
     :accepted => acceptance(target, prop_of(flight))
+    :refused if happened_to(target, :ring_put_on, earlier) =>
+      ", who is already wearing his ring and says, \"Once will do, Edwin\""
     :refused => ", who looks down at herself and says, \"Not now, Edwin\""
   }
 }
