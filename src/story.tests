@@ -42,6 +42,16 @@ test "Beatrice doesn't answer before anyone can ask when Edwin has just asked" {
   expect not story.contains("before anyone can ask")
 }
 
+test "a dog who has left the premises comes back before the soup lands on him" {
+  expect told([:swap(:cork, :violin), :turn(:bottle, :dog), :turn(:midair, :dog)])
+    .contains("descends upon the Pekingese, who is back for more and climbs in")
+}
+
+test "a trolley that the Colonel sends away turns back before it hits him" {
+  expect told([:turn(:trolley, :colonel)])
+    .contains("sending it around the room and back like a tram toward the Colonel")
+}
+
 test "the Colonel still meets a trolley that was nudged away" {
   expect told([:nudge(:trolley, :forward)]).contains("rebounded just in time")
   expect told([:nudge(:trolley, :forward), :nudge(:colonel, :forward)]).contains("its tail")
