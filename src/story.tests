@@ -162,3 +162,26 @@ test "in every story, each answer follows from the ones before, and the last one
     expect willing == Set.of(evening.aftermath.engaged_to)
   }
 }
+
+test "in every story, a dog or a trolley that has gone off is said to be back before it's met again" {
+  set_time_limit(120s)
+  for arrangement in every_arrangement(3) {
+    evening = play(arrangement)
+    var has_dog_gone = false, has_trolley_gone = false
+    for at, words in consequences(evening) {
+      flight = evening.beats[at].flight
+
+      // He goes off with most things, so any second delivery has to account for him.
+      if flight.target == :dog {
+        expect words.contains("is back") == has_dog_gone
+        has_dog_gone = true
+      }
+
+      if flight.cargo == :trolley { has_trolley_gone = true }
+      if flight.cargo == :colonel and flight.target == :trolley {
+        expect words.contains("has rebounded") == has_trolley_gone
+        expect words.contains("and back") == words.contains("toward the Colonel")
+      }
+    }
+  }
+}
