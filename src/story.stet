@@ -146,6 +146,8 @@ fn departure(impulse: Impulse, flight: Flight, struck: Figure) -> Text {
     }
     :batted => ", who plays it off the back of the violin {way}"
     :knocked => " and straight down {way}"
+    :shoved if flight.target == :colonel =>
+      ", sending it around the room and back like a tram toward {target}"
     :shoved => ", sending it off like a tram toward {target}"
   }
 }
@@ -199,6 +201,8 @@ fn phrase(incident: Incident, beat: Beat, earlier: [Beat]) -> Text {
     :sunk => splash(prop_of(flight))
     :gong_rung if flight.cargo == :colonel => ", and the gong says BONG"
     :gong_rung => ", which says BONG"
+    :left_to_dog if happened_to(target, :left_to_dog, earlier) =>
+      ", who is back for more and {dogs_answer(prop_of(flight))}"
     :left_to_dog => ", who {dogs_answer(prop_of(flight))}"
     :cake_lit => " and drapes itself over the cake, which browns beautifully"
     :cake_decorated => " and settles on the top tier as though it were in the recipe"

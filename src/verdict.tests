@@ -50,7 +50,9 @@ fn bears_out(story: Str, reached: Ending) -> Bool {
     :aunt_engaged => aunt_accepts
     :critic_engaged => critic_accepts
     :odd_token => story.contains("says yes anyway") and not wears_ring
-    :ring_swallowed => story.contains("who swallows it") or story.contains("lifts the ring out")
+    :ring_swallowed => story.contains("who swallows it")
+      or story.contains("who is back for more and swallows it")
+      or story.contains("lifts the ring out")
     :ring_caught => wears_ring
     :fire_brigade => soup_stops_a_fire(story)
     :new_dessert => story.contains("browns beautifully") and not story.contains("all three tiers")
