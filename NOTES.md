@@ -5,7 +5,18 @@
   putting something back frees its adjustment.
 - **What is "the same arrangement"?** The same things in the same places, with the same headings and
   nudges. A heading or a nudge stays with the place when two things are swapped, so "turn the tureen,
-  then swap it" and "swap the tureen, then turn it" make two different arrangements.
+  then swap it" and "swap the tureen, then turn it" make two different arrangements. The alternative
+  is for a heading to travel with the thing, so that those two would agree.
+- **Should Beatrice accept a ring that she catches when she's a casualty?** She does, as after
+  `swap ring with tray` and `turn cork toward dog`, though examining her says that she means to say yes
+  "provided that she's fit to be seen". The alternative is for her only to hold it.
+- **Should the story tell of every spill?** It doesn't say what becomes of a thing that hits the gong,
+  even the soup, as after `swap tureen with cork` and `turn tureen toward gong`. Nobody is splashed.
+- **How far may the farce stretch?** The Colonel can catch while he's in the aquarium, someone on fire
+  can catch the dog, someone with the dog under one arm can still catch, and a squashed cake is still
+  delivered as "all three tiers". Forbidding those catches would change some scores.
+- **Should `again` reset the room?** It does, like `restart` and `rewind`, though in many text games
+  it repeats the last command. `undo` takes it back.
 
 ## Rules that must always hold
 1. Nothing moves while time is stopped unless I move it, and then only what I named moves.
@@ -36,6 +47,8 @@
   story doesn't mention it again. One that's sent into midair ends up in the chandelier.
 - Two names with no word between them are refused, as in `turn cork colonel`. Only a swap of two
   one-word names, such as `swap ring cork`, needs none.
+- A thing can be turned toward a place if just one of its targets is there. Otherwise the turn is
+  refused, with a list of its targets.
 - Where the waiter stands has no effect on the evening.
 - The aftermath may run a little past one second.
 - Replies are wrapped at 78 columns, and a list's entries keep their indent.

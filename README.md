@@ -38,19 +38,25 @@ Each proof is about a command or an evening that doesn't panic. That none does i
 - **Only what you name moves.** A turn, nudge or swap either changes nothing, or moves what it names
   as asked and nothing else. `undo` restores the room from before the last change that hasn't been
   undone, and `reset` restores it as it was found. No other command changes it, and nor does a line
-  that isn't understood. Reading your words as a command is only tested.
+  that isn't understood. To turn or nudge a thing that someone has is to turn or nudge that person.
+  Reading your words as a command is only tested.
 - **You get three adjustments.** The room is never more than three from how it was found, and no
   adjustment counts for more than one. One that's possible is made if you have one to spare, or if
   it leaves you within three. The turns that are possible are those listed in src/cast.stet.
-- **The order doesn't matter.** Two adjustments that are accepted in either order make the same
-  arrangement in both, unless both turn the same thing, both nudge it or both swap it. Every word of
-  the reply to `resume` depends only on where things are, which way they face and how they're nudged.
+- **The same arrangement gives the same evening.** Every word of the reply to `resume` depends only
+  on where things are, which way they face and how they're nudged.
+- **Unrelated adjustments can be made in either order.** If both orders are accepted, they make the
+  same arrangement. Two are related if both turn the same thing, both nudge it, or one swaps a thing
+  that the other names. So `turn tureen toward critic` and then `swap tureen with ring` sends the ring
+  to the critic, but the other way round, Edwin offers her the tureen.
 - **Headings come true.** Whatever is moving when time resumes, or is set off later, either arrives
   where and when its heading says or is intercepted. Just one of those happens, just once, and nothing
-  else arrives. What's set off later goes the way that was fixed for it while time was stopped.
+  else arrives. What's set off later goes the way that was fixed for it while time was stopped. How
+  long each journey takes, and so how much a nudge changes it, is only tested.
 - **An interception has a cause.** Something has arrived first, or in the same instant: at the
   Colonel to stop his fall, at the dog to stop his leap, in midair to stop what's passing there, or at
-  Edwin or the gong to stop the proposal. Nothing else can be intercepted.
+  Edwin or the gong to stop the proposal. Nothing else can be intercepted. That such an arrival does
+  intercept is only tested.
 - **Nothing vanishes or is in two places.** After each arrival, each of the nine small things is in
   just one place: in the air, with one person, or where one recorded event left it. Nobody has two in
   their hands. That it's the right person, or the right event, is only tested.
@@ -67,9 +73,13 @@ The tests play all 77,131 arrangements within the limit, count them a second way
   the air above the aisle is what happens;
 - the story is one sentence that names each arrival in order, and tells with it what that arrival
   intercepted, set off or stole;
+- the story remembers who has been asked and who has said yes, agrees with the score about it, and
+  brings the dog or the trolley back before it's met again;
+- each ending speaks of something that its story told;
 - every ending can be reached, and there are perfect evenings, which take all three adjustments.
 
-Particular catches and spills, the scoring, the pad, reading commands and printing have example tests.
+Every pair of the game's names is tried in each command that takes a name. Particular catches and
+spills, the stars, the pad, the rest of reading commands and printing have example tests.
 
 ## The code
 In src/, `cast` and `arrangement` are the frozen room, and `flight` works out the headings. `room`
