@@ -1,22 +1,7 @@
 # Notes
 
 ## Open questions about the spec
-- **How many is "a few"?** Three. They're counted by how the room differs from how it was found, so
-  putting something back frees its adjustment.
-- **What is "the same arrangement"?** The same things in the same places, with the same headings and
-  nudges. A heading or a nudge stays with the place when two things are swapped, so "turn the tureen,
-  then swap it" and "swap the tureen, then turn it" make two different arrangements. The alternative
-  is for a heading to travel with the thing, so that those two would agree.
-- **Should Beatrice accept a ring that she catches when she's a casualty?** She does, as after
-  `swap ring with tray` and `turn cork toward dog`, though examining her says that she means to say yes
-  "provided that she's fit to be seen". The alternative is for her only to hold it.
-- **Should the story tell of every spill?** It doesn't say what becomes of a thing that hits the gong,
-  even the soup, as after `swap tureen with cork` and `turn tureen toward gong`. Nobody is splashed.
-- **How far may the farce stretch?** The Colonel can catch while he's in the aquarium, someone on fire
-  can catch the dog, someone with the dog under one arm can still catch, and a squashed cake is still
-  delivered as "all three tiers". Forbidding those catches would change some scores.
-- **Should `again` reset the room?** It does, like `restart` and `rewind`, though in many text games
-  it repeats the last command. `undo` takes it back.
+None.
 
 ## Rules that must always hold
 1. Nothing moves while time is stopped unless I move it, and then only what I named moves.
@@ -27,8 +12,18 @@
 5. Nothing vanishes or is in two places at once.
 6. I get three adjustments, and they're enough for a perfect evening.
 7. What examining a thing promises is what happens.
+8. If I keep typing exactly what `spoil N` tells me, every step is accepted, and I reach that ending
+   in just the number of steps that I was told. There's no shorter way.
+9. `recall N` and then `resume` gives the ending and stars that `endings` lists, in this run or any
+   later one, and an entry never gets worse.
 
 ## Other rules that a player would notice
+- "A few" adjustments is three. They're counted by how the room differs from how it was found, so
+  putting something back frees its adjustment.
+- "The same arrangement" is the same things in the same places, with the same headings and nudges. A
+  heading or a nudge stays with the place when two things are swapped, so "turn the tureen, then
+  swap it" and "swap the tureen, then turn it" make two different arrangements.
+- `again` resets the room, like `restart` and `rewind`, and `undo` takes it back.
 - Each thing can be turned toward only three to five targets, which examining it lists.
 - A nudge halves a moving thing's time, or adds half. Opposite nudges cancel, and two the same way
   are refused.
@@ -41,8 +36,11 @@
   Nobody can catch the trolley.
 - Soup puts out a fire, whichever comes first, but the person is still a casualty.
 - A proposal is refused by anyone who is a casualty by then, and otherwise accepted, whatever is
-  offered. Beatrice is also engaged if she catches the ring, whatever she says to a proposal before
-  or after.
+  offered. Beatrice is also engaged if she catches the ring, even as a casualty, and whatever she
+  says to a proposal before or after.
+- The Colonel can catch while he's in the aquarium, someone on fire can catch the dog, and someone
+  with the dog under one arm can still catch. A squashed cake is still delivered as "all three tiers".
+- The story doesn't say what becomes of a thing that hits the gong, even the soup. Nobody is splashed.
 - A thing that isn't caught, served or batted stays by what it hit, and takes no further part. The
   story doesn't mention it again. One that's sent into midair ends up in the chandelier.
 - Two names with no word between them are refused, as in `turn cork colonel`. Only a swap of two
@@ -53,3 +51,16 @@
 - The aftermath may run a little past one second.
 - Replies are wrapped at 78 columns, and a list's entries keep their indent.
   The `> ` prompt appears only at a terminal.
+- Each `resume` enters its arrangement in the diary. An ending keeps one entry: the most stars, then
+  the fewest adjustments, then the earliest.
+- `recall` is one change for `undo`, or none if the room is already so.
+- A step is one `turn`, `nudge`, `swap` or `reset` that the game would accept at that point. `spoil`
+  advises `reset` only when nothing else is as short, and the same room always gets the same advice.
+- `recall`, `clue` and `spoil` don't move the waiter or count as examining. A clue or a spoiler takes
+  under a second.
+- An ending's number is in digits. It may have "please" or closing punctuation with it, as any
+  command may, but nothing else, so `clue table 9` is refused.
+- With `--diary`, an entry is saved at the `resume` that makes it. A failed save is reported, and
+  tried again at each later `resume`. A file that can't be used is never overwritten.
+- Two games can share a diary's file, which keeps the better entry of each ending. A game sees the
+  other's entries only when it's next started.
