@@ -16,6 +16,7 @@ test parse {
   "swap ring cork"                    => :swap(:prop(:ring), :prop(:cork))
   "swap the lamb chop for the tray"   => :swap(:prop(:chop), :prop(:tray))
   "resume time"                       => :resume
+  "again"                             => :reset
 }
 
 test "a line that's only partly understood isn't guessed at" {

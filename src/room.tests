@@ -73,3 +73,39 @@ test "a proposal is accepted unless she's wearing the dinner" {
   expect wet.arrive(found_heading(:edwin), []) == [:refused]
   expect wet.engaged_to.is_empty() and wet.has(:edwin, :ring)
 }
+
+test "Beatrice puts on a ring that she catches, even when she's soaked" {
+  var room = Room(Arrangement.as_found())
+  _ = room.arrive(throw(:tureen, :beatrice), [])
+  expect room.arrive(throw(:ring, :beatrice), []) == [:caught, :ring_put_on]
+  expect room.engaged_to == [:beatrice]
+}
+
+test "soup that hits the gong splashes nobody" {
+  var room = Room(Arrangement.as_found())
+  expect room.arrive(throw(:tureen, :gong), []).all(each => each is :gong_rung | :launched(_, _))
+  expect room.marks.is_empty()
+}
+
+test "the Colonel catches from inside the aquarium" {
+  var room = Room(Arrangement.as_found())
+  _ = room.arrive(Flight { ..found_heading(:colonel), target: :tank }, [])
+  expect room.arrive(throw(:bouquet, :colonel), []) == [:caught]
+}
+
+test "someone on fire catches the dog, and someone who has the dog still catches" {
+  var burning = Room(Arrangement.as_found()), laden = Room(Arrangement.as_found())
+  _ = burning.arrive(throw(:crepe, :critic), [])
+  expect burning.arrive(found_heading(:dog), []) == [:caught]
+
+  _ = laden.arrive(throw(:cork, :critic), [])
+  expect laden.arrive(found_heading(:dog), []) == [:caught]
+  expect laden.arrive(throw(:tureen, :critic), []) == [:caught]
+}
+
+test "a squashed cake is still delivered" {
+  var room = Room(Arrangement.as_found())
+  expect room.arrive(throw(:tureen, :trolley), []) == [:cake_squashed]
+  roll = Flight { source: :trolley, cargo: :trolley, target: :critic, due: 40 }
+  expect room.arrive(roll, []).has(:cake_delivered)
+}
