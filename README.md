@@ -27,10 +27,14 @@ Type one command on each line. For a first evening, try:
 | `undo`, `reset` | Takes back the last change, or all of them |
 | `pad` | Lists your adjustments, and the headings of what you've examined |
 | `resume` | Tells the evening, and returns you to the frozen second as you arranged it |
-| `endings`, `hint`, `help`, `quit` | The fifth hint gives a solution away |
+| `endings` | Lists the sixteen endings by number, with the stars of your diary's entry for each |
+| `hint`, `help`, `quit` | The fifth hint gives a solution away |
 
 Empty hands catch things. Someone with full hands is hit, and throws what they were holding, but
 nobody throws twice. The rest is there to be examined. Nothing is saved between runs.
+
+Each `resume` enters its arrangement in your diary. An ending keeps one entry: the most stars, then
+the fewest adjustments, then the earliest.
 
 ## What's proved
 Each proof is about a command or an evening that doesn't panic. That none does is only tested.

@@ -4,6 +4,7 @@ part obedience
 import ./arrangement { Adjustment, Arrangement, Nudge, Refusal, max_adjustments }
 import ./cast { Figure, Prop }
 import ./command { Command, Confusion, Noun, parse }
+import ./diary { Diary }
 import ./evening { Evening, play }
 import ./notebook { Notebook }
 import ./place { Direction, Place, place_of }
@@ -37,7 +38,8 @@ const help = """
     undo, reset               take back the last change, or all of them
   And then:
     resume                    let time run, and read what happens
-    endings, hint, quit
+    endings                   your diary: each ending's number and best stars
+    hint, quit
   """
 
 pub type Game {
@@ -48,6 +50,7 @@ pub type Game {
   // The arrangements that undo goes back to, oldest first.
   past: List<Arrangement> = [],
   notebook: Notebook,
+  pub readonly diary: Diary,
 }
   // The waiter never has more than three adjustments, and can't undo his way to more.
   claim @arrangement.cost() <= 3
@@ -59,7 +62,7 @@ type Objection { message: Text }
 pub fn Game.new() -> Game {
   claim result.arrangement == Arrangement.as_found() and result.past.is_empty()
 
-  Game { arrangement: Arrangement.as_found(), notebook: Notebook() }
+  Game { arrangement: Arrangement.as_found(), notebook: Notebook(), diary: Diary() }
 }
 
 pub fn Game.introduction(self) -> Text { "{opening}\n\n{@look()}" }
@@ -238,10 +241,9 @@ fn account(arrangement: Arrangement, evening: Evening) -> Text uses nothing {
 }
 
 fn Game.resume(edit self) -> Text {
-  evening = play(@arrangement)
   @place = :aisle
-  @notebook.record(evening)
-  account(@arrangement, evening)
+  @diary.enter(@arrangement)
+  account(@arrangement, play(@arrangement))
 }
 
 fn Game.obey(edit self, command: Command) -> Text {
@@ -265,7 +267,7 @@ fn Game.obey(edit self, command: Command) -> Text {
     :reset => @reset()
     :resume => @resume()
     :pad => @notebook.pad(@arrangement)
-    :endings => @notebook.endings()
+    :endings => @diary.endings()
     :hint => @notebook.next_hint()
     :help => help
     :quit => {

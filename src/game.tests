@@ -156,11 +156,25 @@ test "the pad lists the changes, and up-to-date headings for what was examined" 
 }
 
 test "endings are remembered through a reset, once each" {
-  expect last_reply(["endings"]).contains("hasn't ended")
+  expect last_reply(["endings"]) == "The evening hasn't ended yet. RESUME when you dare."
   expect last_reply(["turn cork to gong", "resume", "reset", "resume", "resume", "endings"]) == """
     Your best is 3 of 5 stars. You've seen 2 of 16 endings:
-      The Flying Circus
-      The Full Catastrophe
+      1. Nothing Whatever Happened (not seen)
+      2. An Embarrassment of Fiancées (not seen)
+      3. The Wrong Miss Lark (not seen)
+      4. A Favourable Notice (not seen)
+      5. It's the Thought That Counts (not seen)
+      6. A Three-Day Wait (not seen)
+      7. Caught Behind (not seen)
+      8. Soup to the Rescue (not seen)
+      9. Gâteau Accident (not seen)
+      10. The Flying Circus (3 of 5 stars)
+      11. Naval Manoeuvres (not seen)
+      12. The Lobster's Night Off (not seen)
+      13. Not Now, Edwin (not seen)
+      14. Yes, on the Whole (not seen)
+      15. The Full Catastrophe (0 of 5 stars)
+      16. Least Said, Soonest Mended (not seen)
     """
 }
 

@@ -1,11 +1,9 @@
-// What the waiter remembers from one try to the next: what he has examined, the endings that he has
-// seen and the hints that he has had.
+// What the waiter remembers from one try to the next: what he has examined and the hints that he
+// has had.
 import ./arrangement { Adjustment, Arrangement }
 import ./cast { Figure }
-import ./evening { Evening }
 import ./flight { heading }
 import ./scenery
-import ./verdict { Ending, Goal, ending, stars }
 import ./wording { cargo_title, seconds }
 
 const hints: List<Text> = [
@@ -16,23 +14,13 @@ const hints: List<Text> = [
   "One way of several: turn cork toward colonel, turn tureen toward critic, nudge tureen back.",
 ]
 
-pub type Notebook {
-  noted: List<Figure> = [],
-  seen: List<Ending> = [],
-  best_stars: Int = 0,
-  hints_given: Size = 0,
-}
+pub type Notebook { noted: List<Figure> = [], hints_given: Size = 0 }
 
 Notebook is Equal
 
 pub fn Notebook.new() -> Notebook { Notebook {} }
 
 pub fn Notebook.note(edit self, figure: Figure) { @noted.push_unique(figure) }
-
-pub fn Notebook.record(edit self, evening: Evening) {
-  @seen.push_unique(ending(evening))
-  @best_stars = max(@best_stars, stars(evening))
-}
 
 // The last hint gives a solution away, and is repeated from then on.
 pub fn Notebook.next_hint(edit self) -> Text {
@@ -71,10 +59,4 @@ pub fn Notebook.pad(self, arrangement: Arrangement) -> Text {
     section("Moving", timetable, "nothing that you've examined."),
     section("Still, for now", warnings, "nothing that you've examined."),
   ].join("\n")
-}
-
-pub fn Notebook.endings(self) -> Text {
-  if @seen.is_empty() { return "The evening hasn't ended yet. RESUME when you dare." }
-  tally = "Your best is {@best_stars} of {Goal.all.size} stars. You've seen {@seen.size} of {Ending.all.size} endings"
-  section(tally, @seen.map(each => each.title), "")
 }
