@@ -28,6 +28,7 @@ Type one command on each line. For a first evening, try:
 | `pad` | Lists your adjustments, and the headings of what you've examined |
 | `resume` | Tells the evening, and returns you to the frozen second as you arranged it |
 | `endings` | Lists the sixteen endings by number, with the stars of your diary's entry for each |
+| `recall 11` | Sets the whole room to that ending's entry. It's one change, which `undo` takes back |
 | `hint`, `help`, `quit` | The fifth hint gives a solution away |
 
 Empty hands catch things. Someone with full hands is hit, and throws what they were holding, but

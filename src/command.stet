@@ -3,6 +3,7 @@ import unicode
 import ./arrangement { Nudge }
 import ./cast { Figure, Prop }
 import ./place { Direction, Place }
+import ./verdict { Ending }
 
 pub type Noun = figure(Figure) | prop(Prop) | place(Place) | waiter
 
@@ -20,12 +21,13 @@ pub type Command =
   | resume
   | pad
   | endings
+  | recall(Ending)
   | hint
   | help
   | quit
 
 // `usage` holds an example of how the verb is used.
-pub type Confusion = blank | unknown_verb | unknown_noun | usage(Text)
+pub type Confusion = blank | unknown_verb | unknown_noun | unknown_ending | usage(Text)
 
 const punctuation = ascii_set(".,!;")
 
@@ -135,6 +137,17 @@ fn parse_swap(words: [Text]) -> Command {
   :swap(parse_noun(words[..1], example), parse_noun(words[1..], example))
 }
 
+// This reads the line itself, since its tidied words would make "table 9" or ".5" a number.
+fn parse_ending(line: Str, verb: Str) -> Ending {
+  rest = line.cut_text(verb).1 else panic("the verb came from this line")
+  words = unicode.words(rest)
+    .map(word => word.trim_end_chars(punctuation))
+    .filter(word => word is not "" | "please")
+  [digits] = words else fail Confusion.unknown_ending
+  number = digits.parse_digits(10) else fail Confusion.unknown_ending
+  Ending.all.get(number - 1) else fail Confusion.unknown_ending
+}
+
 table bare_command(phrase: Str) -> Command? {
   "look" or "l" or "look around"              => :look
   "map" or "m"                                => :map
@@ -166,6 +179,7 @@ pub fn parse(line: Str) -> Command {
     "nudge" | "push" => parse_nudge(rest, :forward)
     "pull" => parse_nudge(rest, :back)
     "swap" | "switch" | "exchange" => parse_swap(rest)
+    "recall" => :recall(parse_ending(lower, verb))
     _ if rest.is_empty() and direction_for(verb) is some(direction) => :step(direction)
 
     // A name by itself is examined.

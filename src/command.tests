@@ -31,6 +31,17 @@ test "a line that's only partly understood isn't guessed at" {
   expect parse("nudge back") fails :usage(_)
 }
 
+test "an ending is named by its number in digits, and by nothing else" {
+  for at, each in Ending.all { expect parse("recall {at + 1}") == :recall(each) }
+  expect parse("Recall 11, please.") == :recall(:colonel_dunked)
+  for rest in [
+    "", "0", "17", "dog", "1 2", "nine", "table 9", "the 3", "+1", "-1", ".5", "1.5", "1,2", "٣",
+    "99999999999999999999",
+  ] {
+    expect parse("recall {rest}") fails :unknown_ending
+  }
+}
+
 test "a no-break space is a space" {
   expect parse("\u{a0}") fails :blank
   expect parse("nudge\u{a0}dog") == :nudge(:figure(:dog), :forward)

@@ -11,6 +11,7 @@ import ./place { Direction, Place, place_of }
 import ./report
 import ./scenery
 import ./story
+import ./verdict { Ending }
 import ./wording { listed }
 
 const opening = """
@@ -39,6 +40,7 @@ const help = """
   And then:
     resume                    let time run, and read what happens
     endings                   your diary: each ending's number and best stars
+    recall 11                 set the room as it was for that ending
     hint, quit
   """
 
@@ -231,6 +233,12 @@ fn Game.reset(edit self) -> Text {
   "Everything is back as you found it, heaven help you. {tally(@arrangement)}"
 }
 
+fn Game.recall(edit self, wanted: Ending) -> Text {
+  entry = @diary.entry(wanted) else return "You haven't seen that ending yet."
+  if @arrangement != entry { @rearrange(entry) }
+  "You put everything as it was for \"{wanted.title}\". {tally(@arrangement)}"
+}
+
 // The whole reply to `resume`. It isn't given the Game, so it can't depend on the session so far.
 fn account(arrangement: Arrangement, evening: Evening) -> Text uses nothing {
   [
@@ -268,6 +276,7 @@ fn Game.obey(edit self, command: Command) -> Text {
     :resume => @resume()
     :pad => @notebook.pad(@arrangement)
     :endings => @diary.endings()
+    :recall(wanted) => @recall(wanted)
     :hint => @notebook.next_hint()
     :help => help
     :quit => {
@@ -282,6 +291,7 @@ fn explain(confusion: Confusion) -> Text {
     :blank => "No time passes."
     :unknown_verb => "That's not among your duties. HELP lists them."
     :unknown_noun => "You don't see that here. LOOK or MAP will show you what matters."
+    :unknown_ending => "Give an ending's number, from 1 to {Ending.all.size}."
     :usage(example) => "Try it like this: {example}."
   }
 }

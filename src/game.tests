@@ -1,4 +1,4 @@
-import ./helpers { every_arrangement }
+import ./helpers { arranged, attempted, every_arrangement }
 
 fn after(lines: [Str]) -> Game {
   var game = Game()
@@ -83,6 +83,8 @@ test "what can't be done is explained, and changes nothing" {
     ("eat the cake", "not among your duties"),
     ("nudge the ceiling", "don't see that here"),
     ("swap ring", "Try it like this"),
+    ("recall 11", "You haven't seen that ending yet."),
+    ("recall", "Give an ending's number, from 1 to 16."),
   )
   var game = Game()
   expect game.respond(line).contains(reason)
@@ -182,4 +184,46 @@ test "the last hint, typed as it's written, makes a perfect evening" {
   hint = last_reply(List.filled(9, "hint"))
   solution = hint.cut_text("several: ").1 else panic("no solution in: {hint}")
   expect last_reply(solution.split(',').list() + ["resume"]).contains("5 of 5 stars")
+}
+
+test "a recall is one change, or none if the room is already so" {
+  var game = after(["turn colonel to tank", "turn violinist to beatrice", "resume", "reset"])
+  for _ in 0..2 {
+    expect game.respond("recall 11")
+      == `You put everything as it was for "Naval Manoeuvres". (2 of 3 adjustments used.)`
+    expect game.arrangement.changes() == [:turn(:colonel, :tank), :turn(:violinist, :beatrice)]
+  }
+
+  expect game.respond("undo") == "You think better of it. (0 of 3 adjustments used.)"
+}
+
+test "a recall neither walks nor examines" {
+  var game = Game()
+  game.diary.enter(arranged([:turn(:colonel, :tank)]))
+  _ = game.respond("east")
+  _ = game.respond("recall 11")
+  expect game.arrangement.aim(:colonel) == :tank
+  expect game.place == :bar and game.notebook == Notebook()
+}
+
+// Reads the words of the replies, which the claims leave out.
+test "each ending lists the best stars that it has had, and recalling it gives them again" (
+  evenings: List<List<Adjustment>>,
+) {
+  var game = Game(), best = Map<Ending, Int>()
+  for adjustments in evenings {
+    game.arrangement = attempted(adjustments)
+    reply = game.respond("resume")
+    for each in Ending.all.filter(each => reply.contains("~ {each.title} ~")) {
+      best[each] = max(best.get(each) else 0, reply.count("[*]"))
+    }
+  }
+
+  listing = game.respond("endings")
+  for each, star_count in best {
+    expect listing.contains(" {Int(each) + 1}. {each.title} ({star_count} of 5 stars)")
+    _ = game.respond("recall {Int(each) + 1}")
+    reply = game.respond("resume")
+    expect reply.contains("~ {each.title} ~") and reply.count("[*]") == star_count
+  }
 }

@@ -64,6 +64,8 @@ spec fn moves_only_as_told(before: Game, command: Command, after: Game) -> Bool 
       })
     :undo if not before.past.is_empty() => after.past + [after.arrangement] == before.past
     :reset => after.arrangement == Arrangement.as_found() and is_remembered(before, after)
+    :recall(wanted) if before.diary.entry(wanted) is some(entry) =>
+      after.arrangement == entry and is_remembered(before, after)
     else => is_undisturbed(before, after)
   }
 }
