@@ -22,6 +22,7 @@ pub type Command =
   | pad
   | endings
   | recall(Ending)
+  | clue(Ending)
   | hint
   | help
   | quit
@@ -180,6 +181,7 @@ pub fn parse(line: Str) -> Command {
     "pull" => parse_nudge(rest, :back)
     "swap" | "switch" | "exchange" => parse_swap(rest)
     "recall" => :recall(parse_ending(lower, verb))
+    "clue" => :clue(parse_ending(lower, verb))
     _ if rest.is_empty() and direction_for(verb) is some(direction) => :step(direction)
 
     // A name by itself is examined.

@@ -9,6 +9,7 @@ import ./evening { Evening, play }
 import ./notebook { Notebook }
 import ./place { Direction, Place, place_of }
 import ./report
+import ./route { Route, shortest_route }
 import ./scenery
 import ./story
 import ./verdict { Ending }
@@ -41,6 +42,7 @@ const help = """
     resume                    let time run, and read what happens
     endings                   your diary: each ending's number and best stars
     recall 11                 set the room as it was for that ending
+    clue 11                   how many steps the room is from that ending
     hint, quit
   """
 
@@ -239,6 +241,11 @@ fn Game.recall(edit self, wanted: Ending) -> Text {
   "You put everything as it was for \"{wanted.title}\". {tally(@arrangement)}"
 }
 
+fn clue(wanted: Ending, route: Route?) -> Text {
+  length = route?.length else return "The room is set for \"{wanted.title}\". RESUME when you dare."
+  "\"{wanted.title}\" is {length.with_noun("step", "steps")} away."
+}
+
 // The whole reply to `resume`. It isn't given the Game, so it can't depend on the session so far.
 fn account(arrangement: Arrangement, evening: Evening) -> Text uses nothing {
   [
@@ -277,6 +284,7 @@ fn Game.obey(edit self, command: Command) -> Text {
     :pad => @notebook.pad(@arrangement)
     :endings => @diary.endings()
     :recall(wanted) => @recall(wanted)
+    :clue(wanted) => clue(wanted, shortest_route(@arrangement, wanted))
     :hint => @notebook.next_hint()
     :help => help
     :quit => {
