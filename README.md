@@ -30,6 +30,7 @@ Type one command on each line. For a first evening, try:
 | `endings` | Lists the sixteen endings by number, with the stars of your diary's entry for each |
 | `recall 11` | Sets the whole room to that ending's entry. It's one change, which `undo` takes back |
 | `clue 11` | Says how many steps the room is from that ending, whether or not you've seen it |
+| `spoil 11` | Says the same, and gives the first step of a shortest route |
 | `hint`, `help`, `quit` | The fifth hint gives a solution away |
 
 Empty hands catch things. Someone with full hands is hit, and throws what they were holding, but
@@ -39,7 +40,8 @@ Each `resume` enters its arrangement in your diary. An ending keeps one entry: t
 the fewest adjustments, then the earliest.
 
 A step is one `turn`, `nudge`, `swap` or `reset` that the game would accept at that point, so no
-route passes through a fourth adjustment. `undo` and `recall` aren't steps.
+route passes through a fourth adjustment. `undo` and `recall` aren't steps. `spoil` advises
+`reset` only when nothing else is as short.
 
 ## What's proved
 Each proof is about a command or an evening that doesn't panic. That none does is only tested.

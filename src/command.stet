@@ -23,6 +23,7 @@ pub type Command =
   | endings
   | recall(Ending)
   | clue(Ending)
+  | spoil(Ending)
   | hint
   | help
   | quit
@@ -182,6 +183,7 @@ pub fn parse(line: Str) -> Command {
     "swap" | "switch" | "exchange" => parse_swap(rest)
     "recall" => :recall(parse_ending(lower, verb))
     "clue" => :clue(parse_ending(lower, verb))
+    "spoil" => :spoil(parse_ending(lower, verb))
     _ if rest.is_empty() and direction_for(verb) is some(direction) => :step(direction)
 
     // A name by itself is examined.

@@ -1,6 +1,7 @@
 // A session: where the waiter is, what he has changed, and the reply to each command.
 part obedience
 
+import ./advice
 import ./arrangement { Adjustment, Arrangement, Nudge, Refusal, max_adjustments }
 import ./cast { Figure, Prop }
 import ./command { Command, Confusion, Noun, parse }
@@ -9,7 +10,6 @@ import ./evening { Evening, play }
 import ./notebook { Notebook }
 import ./place { Direction, Place, place_of }
 import ./report
-import ./route { Route, shortest_route }
 import ./scenery
 import ./story
 import ./verdict { Ending }
@@ -43,6 +43,7 @@ const help = """
     endings                   your diary: each ending's number and best stars
     recall 11                 set the room as it was for that ending
     clue 11                   how many steps the room is from that ending
+    spoil 11                  the same, and the first step to take
     hint, quit
   """
 
@@ -241,11 +242,6 @@ fn Game.recall(edit self, wanted: Ending) -> Text {
   "You put everything as it was for \"{wanted.title}\". {tally(@arrangement)}"
 }
 
-fn clue(wanted: Ending, route: Route?) -> Text {
-  length = route?.length else return "The room is set for \"{wanted.title}\". RESUME when you dare."
-  "\"{wanted.title}\" is {length.with_noun("step", "steps")} away."
-}
-
 // The whole reply to `resume`. It isn't given the Game, so it can't depend on the session so far.
 fn account(arrangement: Arrangement, evening: Evening) -> Text uses nothing {
   [
@@ -284,7 +280,8 @@ fn Game.obey(edit self, command: Command) -> Text {
     :pad => @notebook.pad(@arrangement)
     :endings => @diary.endings()
     :recall(wanted) => @recall(wanted)
-    :clue(wanted) => clue(wanted, shortest_route(@arrangement, wanted))
+    :clue(wanted) => advice.clue(@arrangement, wanted)
+    :spoil(wanted) => advice.spoiler(@arrangement, wanted)
     :hint => @notebook.next_hint()
     :help => help
     :quit => {

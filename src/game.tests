@@ -228,11 +228,13 @@ test "each ending lists the best stars that it has had, and recalling it gives t
   }
 }
 
-test "a clue counts the steps, and changes nothing" {
+test "a clue or a spoiler counts the steps, and changes nothing" {
   (line, reply) = each(
     ("clue 1", `"Nothing Whatever Happened" is 3 steps away.`),
     ("clue 11", `"Naval Manoeuvres" is 1 step away.`),
     ("clue 15", `The room is set for "The Full Catastrophe". RESUME when you dare.`),
+    ("spoil 11", "\"Naval Manoeuvres\" is 1 step away.\nTry: turn the Colonel toward the aquarium"),
+    ("spoil", "Give an ending's number, from 1 to 16."),
     ("clue 17", "Give an ending's number, from 1 to 16."),
   )
   var game = Game()

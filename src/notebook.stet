@@ -4,7 +4,7 @@ import ./arrangement { Adjustment, Arrangement }
 import ./cast { Figure }
 import ./flight { heading }
 import ./scenery
-import ./wording { cargo_title, seconds }
+import ./wording { mover_title, seconds }
 
 const hints: List<Text> = [
   "Five things are already moving: the cork, the chair, the tureen, the dog and the ring. Examine them all, and then read your PAD.",
@@ -26,11 +26,6 @@ pub fn Notebook.note(edit self, figure: Figure) { @noted.push_unique(figure) }
 pub fn Notebook.next_hint(edit self) -> Text {
   if @hints_given < hints.size { @hints_given += 1 }
   "Hint {@hints_given} of {hints.size}: {hints[@hints_given - 1]}"
-}
-
-fn mover_title(arrangement: Arrangement, figure: Figure) -> Text {
-  if figure is :midair | :bottle and arrangement.load(figure) is some(prop) { return prop.title }
-  figure.title
 }
 
 fn change_entry(arrangement: Arrangement, change: Adjustment) -> Text {

@@ -11,7 +11,7 @@ pub type Step = adjust(Adjustment) | reset
 pub data Route { first: Step, length: Int }
 
 // `reset` has to come last, since the search prefers the route whose first step is earliest here.
-fn every_step() -> List<Step> {
+pub fn every_step() -> List<Step> {
   var adjustments = List<Adjustment>()
   for figure in Figure.all {
     for target in figure.aims() { adjustments.push(:turn(figure, target)) }
@@ -26,7 +26,7 @@ fn every_step() -> List<Step> {
 }
 
 // The room after this step, or none if the step is refused or changes nothing.
-fn Step.taken_from(self, room: Arrangement) -> Arrangement? {
+pub fn Step.taken_from(self, room: Arrangement) -> Arrangement? {
   next = match self {
     :reset => Arrangement.as_found()
 

@@ -1,4 +1,5 @@
 // The words that the story and the descriptions share.
+import ./arrangement { Arrangement }
 import ./cast { Figure, Tick }
 import ./flight { Cargo }
 
@@ -27,6 +28,11 @@ pub fn cargo_title(cargo: Cargo) -> Text {
     :dog => Figure.dog.title
     :trolley => Figure.trolley.title
   }
+}
+
+pub fn mover_title(arrangement: Arrangement, figure: Figure) -> Text {
+  if figure is :midair | :bottle and arrangement.load(figure) is some(prop) { return prop.title }
+  figure.title
 }
 
 pub fn capitalized(phrase: Str) -> Text {
