@@ -34,7 +34,7 @@ Type one command on each line. For a first evening, try:
 | `hint`, `help`, `quit` | The fifth hint gives a solution away |
 
 Empty hands catch things. Someone with full hands is hit, and throws what they were holding, but
-nobody throws twice. The rest is there to be examined. Nothing is saved between runs.
+nobody throws twice. The rest is there to be examined.
 
 Each `resume` enters its arrangement in your diary. An ending keeps one entry: the most stars, then
 the fewest adjustments, then the earliest.
@@ -42,6 +42,18 @@ the fewest adjustments, then the earliest.
 A step is one `turn`, `nudge`, `swap` or `reset` that the game would accept at that point, so no
 route passes through a fourth adjustment. `undo` and `recall` aren't steps. `spoil` advises
 `reset` only when nothing else is as short.
+
+### Keeping the diary
+
+    tmp/main --diary evenings
+
+This keeps the diary in that file between runs. Without it, no file is read or written. Only the
+diary is kept, so every run opens with the room as it was found.
+- A missing or empty file is an empty diary.
+- An entry is saved at the `resume` that makes it, and an interrupted save never spoils earlier ones.
+- A file that can't be read, isn't a diary or holds an arrangement that the game wouldn't allow is
+  left untouched. The game names it on standard error, and exits with 1.
+- If saving fails, the game says so on standard error, plays on, and tries again at the next `resume`.
 
 ## What's proved
 Each proof is about a command or an evening that doesn't panic. That none does is only tested.

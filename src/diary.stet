@@ -12,6 +12,8 @@ pub fn Diary.new() -> Diary { Diary { entries: Map() } }
 
 pub fn Diary.entry(self, reached: Ending) -> Arrangement? { @entries.get(reached) }
 
+pub fn Diary.arrangements(self) -> List<Arrangement> { Ending.all.filter_map(each => @entry(each)) }
+
 // More stars are better, and then fewer adjustments.
 fn merit(arrangement: Arrangement) -> (Int, Int) {
   (stars(play(arrangement)), -arrangement.changes().size)

@@ -45,11 +45,13 @@ const help = """
     clue 11                   how many steps the room is from that ending
     spoil 11                  the same, and the first step to take
     hint, quit
+  To keep your diary between runs, start the game with --diary FILE.
   """
 
 pub type Game {
   pub readonly arrangement: Arrangement,
   pub readonly is_over: Bool = false,
+  pub readonly times_resumed: Int = 0,
   place: Place = :aisle,
 
   // The arrangements that undo goes back to, oldest first.
@@ -64,10 +66,10 @@ pub type Game {
 // Why an adjustment wasn't made, in words for the player.
 type Objection { message: Text }
 
-pub fn Game.new() -> Game {
+pub fn Game.new(take diary: Diary = Diary()) -> Game {
   claim result.arrangement == Arrangement.as_found() and result.past.is_empty()
 
-  Game { arrangement: Arrangement.as_found(), notebook: Notebook(), diary: Diary() }
+  Game { arrangement: Arrangement.as_found(), notebook: Notebook(), diary }
 }
 
 pub fn Game.introduction(self) -> Text { "{opening}\n\n{@look()}" }
@@ -253,6 +255,7 @@ fn account(arrangement: Arrangement, evening: Evening) -> Text uses nothing {
 
 fn Game.resume(edit self) -> Text {
   @place = :aisle
+  @times_resumed += 1
   @diary.enter(@arrangement)
   account(@arrangement, play(@arrangement))
 }

@@ -2,14 +2,18 @@
 import cli
 import io
 import unicode/wrapping
+import ./diary { Diary }
+import ./diary_file
 import ./game { Game }
 
 const line_width = 78
 
 // A farce in one frozen second. Type `help` once it has started.
-data Options {}
+data Options {
+  diary: cli.File?,  // keep the diary of endings in this file between runs
+}
 
-Options is cli.Cli
+Options is cli.Cli { diary as "--diary FILE" }
 
 // An entry in a list stays indented, and its later lines hang below its first.
 fn show_wrapped(line: Str) {
@@ -29,19 +33,37 @@ fn show(reply: Str) {
   Console.print("")
 }
 
-fn play() {
+fn try_to_save(path: Path, diary: Diary) -> Bool {
+  diary_file.save(path, diary) catch e {
+    io.print_error("table-nine: the diary wasn't saved, and the next RESUME will try again: {e}")
+    return false
+  }
+
+  true
+}
+
+fn play(diary_path: Path?) {
   has_prompt = Terminal.is_terminal(:input) and Terminal.is_terminal(:output)
-  var game = Game(), input = io.stdin()
+  var saved = if diary_path is some(path) { diary_file.load(path) } else { Diary() }
+  var game = Game(saved), input = io.stdin()
   show(game.introduction())
   while not game.is_over {
     if has_prompt { io.write_stdout("> ") }
     line = input.read_line() else break
-    show(game.respond(line.utf8_lossy()))
+    times_resumed = game.times_resumed
+    reply = game.respond(line.utf8_lossy())
+
+    // The save comes before the reply, so an evening that the player has read is already kept.
+    if diary_path is some(path) and game.times_resumed > times_resumed and game.diary != saved {
+      if try_to_save(path, game.diary) { saved = game.diary }
+    }
+
+    show(reply)
   }
 }
 
 fn main() -> u8 {
-  _ = cli.read<Options>("table-nine") catch e { return cli.report(e) }
-  play() catch e { return io.report(1, "table-nine: {e}") }
+  options = cli.read<Options>("table-nine") catch e { return cli.report(e) }
+  play(options.diary?.path()) catch e { return io.report(1, "table-nine: {e}") }
   0
 }
