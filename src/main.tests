@@ -154,3 +154,269 @@ test "an interrupted save never spoils earlier entries" with scenarios {
     }
   })
 }
+
+// The paragraphs that answer these lines. Of a reply to `resume`, this keeps the ending and the
+// stars, since other tests have its words.
+fn replies(lines: [Str], arguments: Str = "") -> Text {
+  run = run_command(arguments, input: lines.join("\n"))
+  expect run.exit_code == 0 and run.stderr == ""
+  after_opening = run.stdout.cut_text("west to the kitchen door.\n\n").1 else panic("no opening")
+  var kept = List<Str>()
+  for paragraph in after_opening.trim_end().split_text("\n\n") {
+    if paragraph.starts_with("Time resumes") or paragraph.starts_with("You shut your eyes") {
+      continue
+    }
+
+    is_verdict = paragraph.starts_with("~") or paragraph.contains(" of 5 stars\n")
+    kept.push(if is_verdict { paragraph.cut('\n').0 } else { paragraph })
+  }
+
+  kept.join("\n")
+}
+
+test "the endings are listed with their stars" with scenarios {
+  with_game(() => {
+    lines: List<Str> = [
+      "endings",
+      "resume",
+      "turn the Colonel toward the aquarium",
+      "resume",
+      "endings",
+    ]
+    expect replies(lines) == """
+      The evening hasn't ended yet. RESUME when you dare.
+      ~ The Full Catastrophe ~
+      0 of 5 stars
+      (You thread your way to table six.)
+      You apply two fingers, as if straightening a fork. The Colonel is falling
+      toward the aquarium, and will get there in 0.38 seconds.
+      (1 of 3 adjustments used.)
+      ~ Naval Manoeuvres ~
+      1 of 5 stars
+      Your best is 1 of 5 stars. You've seen 2 of 16 endings:
+        1. Nothing Whatever Happened (not seen)
+        2. An Embarrassment of Fiancées (not seen)
+        3. The Wrong Miss Lark (not seen)
+        4. A Favourable Notice (not seen)
+        5. It's the Thought That Counts (not seen)
+        6. A Three-Day Wait (not seen)
+        7. Caught Behind (not seen)
+        8. Soup to the Rescue (not seen)
+        9. Gâteau Accident (not seen)
+        10. The Flying Circus (not seen)
+        11. Naval Manoeuvres (1 of 5 stars)
+        12. The Lobster's Night Off (not seen)
+        13. Not Now, Edwin (not seen)
+        14. Yes, on the Whole (not seen)
+        15. The Full Catastrophe (0 of 5 stars)
+        16. Least Said, Soonest Mended (not seen)
+      """
+  })
+}
+
+test "clues and spoilers from the room as it was found" with scenarios {
+  with_game(() => {
+    lines: List<Str> = [
+      "clue 1",
+      "clue 15",
+      "spoil 15",
+      "spoil 11",
+      "turn the Colonel toward the aquarium",
+      "clue 11",
+      "spoil 9",
+      "hint",
+    ]
+    expect replies(lines) == """
+      "Nothing Whatever Happened" is 3 steps away.
+      The room is set for "The Full Catastrophe". RESUME when you dare.
+      The room is set for "The Full Catastrophe". RESUME when you dare.
+      "Naval Manoeuvres" is 1 step away.
+      Try: turn the Colonel toward the aquarium
+      (You thread your way to table six.)
+      You apply two fingers, as if straightening a fork. The Colonel is falling
+      toward the aquarium, and will get there in 0.38 seconds.
+      (1 of 3 adjustments used.)
+      The room is set for "Naval Manoeuvres". RESUME when you dare.
+      "Gâteau Accident" is 1 step away.
+      Try: turn the chef toward the cake trolley
+      Hint 1 of 5: Five things are already moving: the cork, the chair, the tureen,
+      the dog and the ring. Examine them all, and then read your PAD.
+      """
+  })
+}
+
+test "spoilers from a room with no adjustment to spare" with scenarios {
+  with_game(() => {
+    lines: List<Str> = [
+      "turn the cork toward the Colonel",
+      "turn the tureen toward the critic",
+      "nudge the Pekingese back",
+      "spoil 2",
+      "spoil 1",
+      "nudge the Pekingese forward",
+      "clue 1",
+      "nudge the Pekingese forward",
+      "spoil 1",
+      "resume",
+    ]
+    expect replies(lines) == """
+      (You thread your way to the bar.)
+      You apply two fingers, as if straightening a fork. The cork is heading for the
+      Colonel, and will get there in 0.12 seconds.
+      (1 of 3 adjustments used.)
+      (You thread your way to the aisle.)
+      You apply two fingers, as if straightening a fork. The tureen is heading for
+      the critic, and will get there in 0.56 seconds.
+      (2 of 3 adjustments used.)
+      (You thread your way to table two.)
+      You give it the merest touch of the elbow. The Pekingese is leaping at the
+      critic, and will get there in 0.99 seconds.
+      (3 of 3 adjustments used.)
+      "An Embarrassment of Fiancées" is 4 steps away.
+      Try: reset
+      "Nothing Whatever Happened" is 2 steps away.
+      Try: nudge the Pekingese forward
+      You give it the merest touch of the elbow. The Pekingese is leaping at the
+      critic, and will get there in 0.66 seconds.
+      (2 of 3 adjustments used.)
+      "Nothing Whatever Happened" is 1 step away.
+      You give it the merest touch of the elbow. The Pekingese is leaping at the
+      critic, and will get there in 0.33 seconds.
+      (3 of 3 adjustments used.)
+      The room is set for "Nothing Whatever Happened". RESUME when you dare.
+      ~ Nothing Whatever Happened ~
+      5 of 5 stars
+      """
+  })
+}
+
+test "an ending keeps its earliest best, and a recall is one change" with scenarios {
+  with_game(() => {
+    lines: List<Str> = [
+      "turn the Colonel toward the aquarium",
+      "resume",
+      "turn the violinist toward Beatrice",
+      "resume",
+      "turn the violinist toward the air above the aisle",
+      "resume",
+      "reset",
+      "recall 11",
+      "recall 11",
+      "resume",
+      "undo",
+      "clue 15",
+    ]
+    expect replies(lines) == """
+      (You thread your way to table six.)
+      You apply two fingers, as if straightening a fork. The Colonel is falling
+      toward the aquarium, and will get there in 0.38 seconds.
+      (1 of 3 adjustments used.)
+      ~ Naval Manoeuvres ~
+      1 of 5 stars
+      (You thread your way to the bandstand.)
+      You apply two fingers, as if straightening a fork. If the violinist is
+      startled before he has batted anything, he will throw the violin at Beatrice.
+      (2 of 3 adjustments used.)
+      ~ Naval Manoeuvres ~
+      3 of 5 stars
+      (You thread your way to the bandstand.)
+      You apply two fingers, as if straightening a fork. If the violinist is
+      startled before he has batted anything, he will throw the violin at the air
+      above the aisle.
+      (2 of 3 adjustments used.)
+      ~ Naval Manoeuvres ~
+      3 of 5 stars
+      Everything is back as you found it, heaven help you. (0 of 3 adjustments
+      used.)
+      You put everything as it was for "Naval Manoeuvres". (2 of 3 adjustments
+      used.)
+      You put everything as it was for "Naval Manoeuvres". (2 of 3 adjustments
+      used.)
+      ~ Naval Manoeuvres ~
+      3 of 5 stars
+      You think better of it. (0 of 3 adjustments used.)
+      The room is set for "The Full Catastrophe". RESUME when you dare.
+      """
+  })
+}
+
+test "a recall, a clue or a spoiler needs an ending's number" with scenarios {
+  with_game(() => {
+    lines: List<Str> = [
+      "recall 11", "recall", "spoil", "clue", "clue 0", "spoil 17", "recall dog", "clue 1 2",
+      "undo", "pad",
+    ]
+    expect replies(lines) == """
+      You haven't seen that ending yet.
+      Give an ending's number, from 1 to 16.
+      Give an ending's number, from 1 to 16.
+      Give an ending's number, from 1 to 16.
+      Give an ending's number, from 1 to 16.
+      Give an ending's number, from 1 to 16.
+      Give an ending's number, from 1 to 16.
+      Give an ending's number, from 1 to 16.
+      There's nothing to take back.
+      Adjustments: none.
+      Moving: nothing that you've examined.
+      Still, for now: nothing that you've examined.
+      """
+  })
+}
+
+test "a second run opens as found, with the first run's diary" with scenarios {
+  with_game(() => {
+    lines: List<Str> = [
+      "turn the Colonel toward the aquarium",
+      "swap the violin with the tray",
+      "resume",
+      "undo",
+      "resume",
+      "quit",
+    ]
+    expect replies(lines, "--diary evenings") == """
+      (You thread your way to table six.)
+      You apply two fingers, as if straightening a fork. The Colonel is falling
+      toward the aquarium, and will get there in 0.38 seconds.
+      (1 of 3 adjustments used.)
+      (You thread your way to the aisle.)
+      You exchange the violin and the tray. If the head waiter is startled before he
+      has batted anything, he will throw the violin at Beatrice. If the violinist is
+      startled while he still has the tray, he will throw it at the chef.
+      (2 of 3 adjustments used.)
+      ~ Naval Manoeuvres ~
+      1 of 5 stars
+      You think better of it. (1 of 3 adjustments used.)
+      ~ Naval Manoeuvres ~
+      1 of 5 stars
+      You hang your apron on the air, where it stays, and leave by the kitchen.
+      """
+
+    later: List<Str> = ["pad", "endings", "recall 11", "resume"]
+    expect replies(later, "--diary evenings") == """
+      Adjustments: none.
+      Moving: nothing that you've examined.
+      Still, for now: nothing that you've examined.
+      Your best is 1 of 5 stars. You've seen 1 of 16 endings:
+        1. Nothing Whatever Happened (not seen)
+        2. An Embarrassment of Fiancées (not seen)
+        3. The Wrong Miss Lark (not seen)
+        4. A Favourable Notice (not seen)
+        5. It's the Thought That Counts (not seen)
+        6. A Three-Day Wait (not seen)
+        7. Caught Behind (not seen)
+        8. Soup to the Rescue (not seen)
+        9. Gâteau Accident (not seen)
+        10. The Flying Circus (not seen)
+        11. Naval Manoeuvres (1 of 5 stars)
+        12. The Lobster's Night Off (not seen)
+        13. Not Now, Edwin (not seen)
+        14. Yes, on the Whole (not seen)
+        15. The Full Catastrophe (not seen)
+        16. Least Said, Soonest Mended (not seen)
+      You put everything as it was for "Naval Manoeuvres". (1 of 3 adjustments
+      used.)
+      ~ Naval Manoeuvres ~
+      1 of 5 stars
+      """
+  })
+}

@@ -16,6 +16,23 @@ printf '%s\n' 'examine tureen' 'turn cork toward gong' 'swap ring with lobster' 
 expect_text 'which says BONG'
 expect_text 'of 5 stars'
 
+# The diary outlasts a run, and a file that's something else is left alone.
+printf '%s\n' 'turn colonel toward aquarium' resume | "$PROGRAM" --diary evenings > out
+printf '%s\n' 'recall 11' resume | "$PROGRAM" --diary evenings > out
+expect_text '~ Naval Manoeuvres ~'
+
+echo lemons > shopping.txt
+status=0
+echo resume | "$PROGRAM" --diary shopping.txt > out 2> errors || status=$?
+[ "$status" = 1 ]
+[ ! -s out ]
+[ "$(cat shopping.txt)" = lemons ]
+grep -q shopping.txt errors
+
+# The rarest ending, from far away, has the search play nearly every arrangement.
+printf '%s\n' 'turn chef' 'pull dog' 'spoil 2' | timeout 1 "$PROGRAM" > out
+expect_text 'is 4 steps away. Try: reset'
+
 # A line of ten megabytes, and then a long night of tries, still end in a perfect evening.
 {
   yes 'swap ring' | head -n 1000000 | tr '\n' ' '
