@@ -60,9 +60,10 @@ Each proof is about a command or an evening that doesn't panic. That none does i
 
 - **Only what you name moves.** A turn, nudge or swap either changes nothing, or moves what it names
   as asked and nothing else. `undo` restores the room from before the last change that hasn't been
-  undone, and `reset` restores it as it was found. No other command changes it, and nor does a line
-  that isn't understood. To turn or nudge a thing that someone has is to turn or nudge that person.
-  Reading your words as a command is only tested.
+  undone, `reset` restores it as it was found, and `recall` sets it to the diary's entry, as one
+  change. No other command changes it, and nor does a line that isn't understood. To turn or nudge a
+  thing that someone has is to turn or nudge that person. Reading your words as a command is only
+  tested.
 - **You get three adjustments.** The room is never more than three from how it was found, and no
   adjustment counts for more than one. One that's possible is made if you have one to spare, or if
   it leaves you within three. The turns that are possible are those listed in src/cast.stet.
@@ -72,6 +73,11 @@ Each proof is about a command or an evening that doesn't panic. That none does i
   same arrangement. Two are related if both turn the same thing, both nudge it, or one swaps a thing
   that the other names. So `turn tureen toward critic` and then `swap tureen with ring` sends the ring
   to the critic, but the other way round, Edwin offers her the tureen.
+- **The diary keeps your best.** Each entry is within three adjustments and gives the ending that it's
+  kept under, even if it came from a file. After `resume`, that evening's ending has an entry at least
+  as good. An entry is only replaced by one with more stars, or as many and fewer adjustments, and no
+  other command changes the diary. The words of `endings`, and that a saved diary reads back the same,
+  are only tested.
 - **Headings come true.** Whatever is moving when time resumes, or is set off later, either arrives
   where and when its heading says or is intercepted. Just one of those happens, just once, and nothing
   else arrives. What's set off later goes the way that was fixed for it while time was stopped. How

@@ -5,6 +5,8 @@ import ./evening { play }
 import ./verdict { Ending, Goal, ending, stars }
 
 pub type Diary { entries: Map<Ending, Arrangement> }
+  // Each entry is an arrangement that the game allows, and gives the ending that it's kept under.
+  claim every reached, entry in @entries { entry.cost() <= 3 and ending(play(entry)) == reached }
 
 Diary is Equal
 
@@ -19,11 +21,53 @@ fn merit(arrangement: Arrangement) -> (Int, Int) {
   (stars(play(arrangement)), -arrangement.changes().size)
 }
 
+spec fn is_better(one: Arrangement, other: Arrangement) -> Bool {
+  stars(play(one)) > stars(play(other))
+    or (stars(play(one)) == stars(play(other)) and one.cost() < other.cost())
+}
+
+// No ending is forgotten or loses a star, and an entry is only replaced by a better one.
+pub spec fn Diary.is_no_worse_than(self, earlier: Diary) -> Bool {
+  every reached: Ending {
+    if earlier.entry(reached) is some(was) {
+      @entry(reached) is some(now) and (now == was or is_better(now, was))
+    }
+  }
+}
+
+// The arrangement's ending has this entry, or one that's at least as good.
+pub spec fn Diary.does_justice_to(self, arrangement: Arrangement) -> Bool {
+  @entry(ending(play(arrangement))) is some(kept) and not is_better(arrangement, kept)
+}
+
 // Of two that are equally good, the earlier one stays.
 pub fn Diary.enter(edit self, arrangement: Arrangement) {
+  proved require arrangement.cost() <= 3
+  claim @does_justice_to(arrangement) and @is_no_worse_than(old self)
+  claim every each: Ending {
+    @entry(each) == (old self).entry(each) or @entry(each) == arrangement
+  }
+
   reached = ending(play(arrangement))
   if @entry(reached) is some(kept) and merit(kept) >= merit(arrangement) { return }
   @entries[reached] = arrangement
+}
+
+// Keeps the better of the two diaries' entries for each ending, and this one's in a tie.
+pub fn Diary.merge(edit self, other: Diary) {
+  claim @is_no_worse_than(old self)
+  claim every each: Ending {
+    if other.entry(each) is some(entry) { @does_justice_to(entry) }
+  }
+
+  for at, each in Ending.all {
+    invariant @is_no_worse_than(old self)
+    invariant every done: Ending {
+      if Int(done) < at and other.entry(done) is some(entry) { @does_justice_to(entry) }
+    }
+
+    if other.entry(each) is some(entry) { @enter(entry) }
+  }
 }
 
 fn Diary.stars_for(self, reached: Ending) -> Int? { stars(play(try @entry(reached))) }

@@ -54,7 +54,7 @@ pub fn load(path: Path) -> Diary {
 pub fn save(path: Path, diary: Diary) {
   io.update(path, contents => {
     var merged = diary_in(path, contents else [])
-    for arrangement in diary.arrangements() { merged.enter(arrangement) }
+    merged.merge(diary)
     encode(merged).into_bytes()
   })
 }

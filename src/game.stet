@@ -264,6 +264,7 @@ fn Game.obey(edit self, command: Command) -> Text {
   claim moves_only_as_told(old self, command, self)
   claim grants_what_is_allowed(old self, command, self)
   claim if fails { is_undisturbed(old self, self) }
+  claim keeps_the_diary(old self, command, self)
   claim if command == :resume {
     succeeds and result == account(@arrangement, play(@arrangement))
   }
@@ -307,7 +308,8 @@ fn explain(confusion: Confusion) -> Text {
 pub fn Game.respond(edit self, line: Str) -> Text {
   claim if parse(line) returns command { moves_only_as_told(old self, command, self) }
   claim if parse(line) returns command { grants_what_is_allowed(old self, command, self) }
-  claim if parse(line) fails _ { is_undisturbed(old self, self) }
+  claim if parse(line) returns command { keeps_the_diary(old self, command, self) }
+  claim if parse(line) fails _ { is_undisturbed(old self, self) and @diary == old @diary }
 
   // Every word of the reply to `resume` depends on the arrangement alone.
   claim if parse(line) returns :resume {

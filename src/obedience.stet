@@ -81,3 +81,12 @@ spec fn grants_what_is_allowed(before: Game, command: Command, after: Game) -> B
     }
   }
 }
+
+// Only `resume` writes in the diary, and it never makes an entry worse.
+spec fn keeps_the_diary(before: Game, command: Command, after: Game) -> Bool {
+  if command == :resume {
+    after.diary.does_justice_to(before.arrangement) and after.diary.is_no_worse_than(before.diary)
+  } else {
+    after.diary == before.diary
+  }
+}
