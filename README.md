@@ -78,6 +78,10 @@ Each proof is about a command or an evening that doesn't panic. That none does i
   as good. An entry is only replaced by one with more stars, or as many and fewer adjustments, and no
   other command changes the diary. The words of `endings`, and that a saved diary reads back the same,
   are only tested.
+- **A clue is exact, and a spoiler keeps its word.** No way to the ending is shorter than the route
+  that's found. Its first step is one that the game accepts, and the route from there is just one step
+  shorter, down to none when the room gives that ending. Putting the route into words that you can
+  type, advising `reset` last and answering within a second are only tested.
 - **Headings come true.** Whatever is moving when time resumes, or is set off later, either arrives
   where and when its heading says or is intercepted. Just one of those happens, just once, and nothing
   else arrives. What's set off later goes the way that was fixed for it while time was stopped. How
@@ -110,11 +114,16 @@ The tests play all 77,131 arrangements within the limit, count them a second way
 Every pair of the game's names is tried in each command that takes a name. Particular catches and
 spills, the stars, the pad, the rest of reading commands and printing have example tests.
 
+Every arrangement is written as a diary's entry and read back. The real `main` saves on a simulated
+disk, through kills, power cuts and failed writes, and beside a second game. Routes to the four rarest
+endings are compared with a plain model, and spoilers are typed back into the game until it gets there.
+
 ## The code
 In src/, `cast` and `arrangement` are the frozen room, and `flight` works out the headings. `room`
 decides what one arrival does, `evening` runs the arrivals in order and `verdict` scores them.
-`scenery`, `story` and `report` are the prose. `command`, `game` and `notebook` run a session, and
-only `main` reads or prints.
+`route` searches for the way to an ending. `scenery`, `story`, `report` and `advice` are the prose.
+`command`, `game`, `notebook` and `diary` run a session. Only `main` reads commands or prints, and
+only `diary_file` uses a file. saved/ records that file's layout.
 
 `obedience` and `ledger` define the terms of the claims on commands and arrivals, and src/proofs/ has
 lemmas. onlooker.tests follows an evening from its events alone, for the tests that play them all.

@@ -10,6 +10,7 @@ import ./evening { Evening, play }
 import ./notebook { Notebook }
 import ./place { Direction, Place, place_of }
 import ./report
+import ./route { Step, is_one_step }
 import ./scenery
 import ./story
 import ./verdict { Ending }
@@ -202,6 +203,7 @@ fn tally(arrangement: Arrangement) -> Text {
 
 fn Game.adjust(edit self, adjustment: Adjustment) -> Text {
   claim if fails { identical(self, old self) }
+  claim if succeeds { adjustment.is_possible() }
   claim if succeeds {
     is_remembered(old self, self) and adjustment.leads(old @arrangement, @arrangement)
   }

@@ -60,7 +60,9 @@ spec fn moves_only_as_told(before: Game, command: Command, after: Game) -> Bool 
   match command {
     :turn(_, _) | :nudge(_, _) | :swap(_, _) => is_remembered(before, after)
       and (after.arrangement == room or any adjustment: Adjustment {
-        asks_for(command, room, adjustment) and adjustment.leads(room, after.arrangement)
+        asks_for(command, room, adjustment)
+          and adjustment.is_possible()
+          and adjustment.leads(room, after.arrangement)
       })
     :undo if not before.past.is_empty() => after.past + [after.arrangement] == before.past
     :reset => after.arrangement == Arrangement.as_found() and is_remembered(before, after)
@@ -88,5 +90,22 @@ spec fn keeps_the_diary(before: Game, command: Command, after: Game) -> Bool {
     after.diary.does_justice_to(before.arrangement) and after.diary.is_no_worse_than(before.diary)
   } else {
     after.diary == before.diary
+  }
+}
+
+// Apart from `undo` and `recall`, no command is a shortcut that the search for a route leaves out.
+pub proof fn every_move_is_a_step(before: Game, command: Command, after: Game) {
+  require moves_only_as_told(before, command, after) and command is not :undo | :recall(_)
+  claim after.arrangement == before.arrangement
+    or is_one_step(before.arrangement, after.arrangement)
+
+  room = before.arrangement
+  prove if command == :reset { Step.reset.leads(room, after.arrangement) }
+  prove every adjustment: Adjustment {
+    if asks_for(command, room, adjustment)
+        and adjustment.is_possible()
+        and adjustment.leads(room, after.arrangement) {
+      Step.adjust(adjustment).leads(room, after.arrangement)
+    }
   }
 }
