@@ -122,7 +122,6 @@ pub fn shortest_route(start: Arrangement, wanted: Ending) -> Route? uses nothing
   var seen = Set.of([start])
   while not frontier.is_empty() {
     invariant length >= 0 and misses(seen, wanted) and bars_the_way(start, wanted, seen, length)
-    invariant every room in seen { ends_in(frontier, room) or surrounds(seen, room) }
     invariant every trail in frontier { trail.is_sound(start, wanted, length) }
 
     spec nearer = seen
@@ -131,13 +130,10 @@ pub fn shortest_route(start: Arrangement, wanted: Ending) -> Route? uses nothing
       invariant misses(seen, wanted) and every room in nearer { seen.has(room) }
       invariant every room in seen { nearer.has(room) or ends_in(beyond, room) }
       invariant every room in nearer { ends_in(frontier[at..], room) or surrounds(seen, room) }
-      invariant every each in beyond { each.is_sound(start, wanted, length + 1) }
 
       spec so_far = seen
       for tried, step in steps {
         invariant misses(seen, wanted) and every room in so_far { seen.has(room) }
-        invariant every room in seen { nearer.has(room) or ends_in(beyond, room) }
-        invariant every each in beyond { each.is_sound(start, wanted, length + 1) }
         invariant every done in steps[..tried] { covers(seen, trail.room, done) }
 
         next = step.taken_from(trail.room) else continue
@@ -172,10 +168,6 @@ pub proof fn advice_counts_down(room: Arrangement, wanted: Ending, next: Arrange
     }
   } by {
     has_one_result(room, step, next)
-  }
-
-  prove every step: Step {
-    if step.leads(room, next) { is_one_step(room, next) }
   }
 
   prove every steps: Int {

@@ -64,11 +64,6 @@ proof fn one_step_on(
 ) {
   require trail.is_sound(start, wanted, length) and step.leads(trail.room, next)
   claim Trail { room: next, first: trail.first else step }.is_sound(start, wanted, length + 1)
-
-  prove is_one_step(trail.room, next)
-  prove every steps: Int {
-    if is_within(next, wanted, steps - length - 1) { is_within(trail.room, wanted, steps - length) }
-  }
 }
 
 proof fn every_step_surrounds(rooms: Set<Arrangement>, room: Arrangement, steps: [Step]) {
@@ -89,6 +84,7 @@ proof fn any_step_is_covered(
   require has_every_step(steps) and every each in steps { covers(rooms, room, each) }
   claim covers(rooms, room, step)
 
+  // A swap that isn't listed either changes nothing, or is a listed one the other way round.
   if step is :adjust(:swap(one, other)) {
     if one == other {
       prove every next: Arrangement {
