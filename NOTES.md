@@ -1,7 +1,9 @@
 # Notes
 
 ## Open questions about the spec
-None.
+- Should `spoil` ever advise `forget`? From a kept room, `forget` and then `reset` can take less typing
+  than putting its adjustments back by hand. For now `forget` isn't a step, as `undo` and `recall`
+  aren't, so following a spoiler never costs you the room that you kept.
 
 ## Rules that must always hold
 1. Nothing moves while time is stopped unless I move it, and then only what I named moves.
@@ -13,9 +15,12 @@ None.
 6. I get three adjustments, and they're enough for a perfect evening.
 7. What examining a thing promises is what happens.
 8. If I keep typing exactly what `spoil N` tells me, every step is accepted, and I reach that ending
-   in just the number of steps that I was told. There's no shorter way.
+   in just the number of steps that I was told, whether or not a room is kept. There's no shorter way.
 9. `recall N` and then `resume` gives the ending and stars that `endings` lists, in this run or any
    later one, and an entry never gets worse.
+10. `keep` and `forget` move nothing.
+11. After `keep`, `reset` gives me exactly that room, whatever I've done since, until I keep another
+    or forget it.
 
 ## Other rules that a player would notice
 - "A few" adjustments is three. They're counted by how the room differs from how it was found, so
@@ -24,6 +29,11 @@ None.
   heading or a nudge stays with the place when two things are swapped, so "turn the tureen, then
   swap it" and "swap the tureen, then turn it" make two different arrangements.
 - `again` resets the room, like `restart` and `rewind`, and `undo` takes it back.
+- While a room is kept, `reset` and its other words go back to it, and say "as you kept it" even if
+  it's the room as it was found. That's one change for `undo`, or none if the room is already so.
+- Kept adjustments can be changed or undone, and count toward the three.
+- `keep` and `forget` are whole commands. They don't move the waiter or touch the diary, and `undo`
+  doesn't take them back. Every run starts with nothing kept.
 - Each thing can be turned toward only three to five targets, which examining it lists.
 - A nudge halves a moving thing's time, or adds half. Opposite nudges cancel, and two the same way
   are refused.
@@ -54,8 +64,10 @@ None.
 - Each `resume` enters its arrangement in the diary. An ending keeps one entry: the most stars, then
   the fewest adjustments, then the earliest.
 - `recall` is one change for `undo`, or none if the room is already so.
-- A step is one `turn`, `nudge`, `swap` or `reset` that the game would accept at that point. `spoil`
-  advises `reset` only when nothing else is as short, and the same room always gets the same advice.
+- A step is one `turn`, `nudge`, `swap` or `reset` that the game would accept at that point. While
+  a room is kept, `clue` and `spoil` count `reset` as a step to that room. `spoil` advises `reset`
+  only when nothing else is as short, and the same room, with the same one kept, always gets the
+  same advice.
 - `recall`, `clue` and `spoil` don't move the waiter or count as examining. A clue or a spoiler takes
   under a second.
 - An ending's number is in digits. It may have "please" or closing punctuation with it, as any
