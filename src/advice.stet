@@ -1,5 +1,5 @@
-// The replies to `clue` and `spoil`. They aren't given the Game, so the same room always gets the
-// same advice.
+// The replies to `clue` and `spoil`. They aren't given the Game, so the advice depends only on
+// the room and on where `reset` leads.
 import ./arrangement { Arrangement, Nudge }
 import ./route { Route, Step, shortest_route }
 import ./verdict { Ending }
@@ -23,11 +23,11 @@ fn instruction(room: Arrangement, step: Step) -> Text {
   }
 }
 
-pub fn clue(room: Arrangement, wanted: Ending) -> Text {
-  distance(wanted, shortest_route(room, wanted))
+pub fn clue(room: Arrangement, reset_to: Arrangement, wanted: Ending) -> Text {
+  distance(wanted, shortest_route(room, reset_to, wanted))
 }
 
-pub fn spoiler(room: Arrangement, wanted: Ending) -> Text {
-  route = shortest_route(room, wanted) else return distance(wanted, none)
+pub fn spoiler(room: Arrangement, reset_to: Arrangement, wanted: Ending) -> Text {
+  route = shortest_route(room, reset_to, wanted) else return distance(wanted, none)
   "{distance(wanted, route)}\nTry: {instruction(room, route.first)}"
 }

@@ -3,17 +3,18 @@ import ./game { Game }
 import ./helpers { arranged, attempted, every_arrangement }
 import ./route { every_step }
 
+const found = Arrangement.as_found()
+
 test "a spoiler adds the first step, unless the room is set" {
-  found = Arrangement.as_found()
-  expect spoiler(found, :catastrophe) == clue(found, :catastrophe)
-  expect spoiler(found, :colonel_dunked)
+  expect spoiler(found, found, :catastrophe) == clue(found, found, :catastrophe)
+  expect spoiler(found, found, :colonel_dunked)
     == "\"Naval Manoeuvres\" is 1 step away.\nTry: turn the Colonel toward the aquarium"
 }
 
 test "it advises a reset only when nothing else is as short" {
-  expect spoiler(arranged([:turn(:chef, :tank)]), :perfect)
+  expect spoiler(arranged([:turn(:chef, :tank)]), found, :perfect)
     .ends_with("4 steps away.\nTry: turn the tureen toward the critic")
-  expect spoiler(arranged([:turn(:chef, :tank), :turn(:aunt, :tank)]), :perfect)
+  expect spoiler(arranged([:turn(:chef, :tank), :turn(:aunt, :tank)]), found, :perfect)
     .ends_with("4 steps away.\nTry: reset")
 }
 
@@ -39,7 +40,7 @@ test "every instruction, typed as it's written, takes its step" {
   set_time_limit(120s)
   for room in every_arrangement(1) {
     for step in every_step() {
-      next = step.taken_from(room) else continue
+      next = step.taken_from(room, found) else continue
       var game = game_in(room)
       _ = game.respond(instruction(room, step))
       expect game.arrangement == next
@@ -54,7 +55,7 @@ test "typing what the spoilers say counts down to the ending" (
   set_time_limit(120s)
   var game = game_in(attempted(adjustments))
   ask = "spoil {Int(wanted) + 1}"
-  told = shortest_route(game.arrangement, wanted)?.length else 0
+  told = shortest_route(game.arrangement, found, wanted)?.length else 0
   for left in reverse 1..=told {
     (promise, some(command)) = game.respond(ask).cut_text("\nTry: ") else panic("no step is given")
     expect promise.contains(" is {left} step")

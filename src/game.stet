@@ -286,8 +286,8 @@ fn Game.obey(edit self, command: Command) -> Text {
     :pad => @notebook.pad(@arrangement)
     :endings => @diary.endings()
     :recall(wanted) => @recall(wanted)
-    :clue(wanted) => advice.clue(@arrangement, wanted)
-    :spoil(wanted) => advice.spoiler(@arrangement, wanted)
+    :clue(wanted) => advice.clue(@arrangement, Arrangement.as_found(), wanted)
+    :spoil(wanted) => advice.spoiler(@arrangement, Arrangement.as_found(), wanted)
     :hint => @notebook.next_hint()
     :help => help
     :quit => {

@@ -97,15 +97,18 @@ spec fn keeps_the_diary(before: Game, command: Command, after: Game) -> Bool {
 pub proof fn every_move_is_a_step(before: Game, command: Command, after: Game) {
   require moves_only_as_told(before, command, after) and command is not :undo | :recall(_)
   claim after.arrangement == before.arrangement
-    or is_one_step(before.arrangement, after.arrangement)
+    or is_one_step(before.arrangement, Arrangement.as_found(), after.arrangement)
 
   room = before.arrangement
-  prove if command == :reset { Step.reset.leads(room, after.arrangement) }
+  prove if command == :reset {
+    Step.reset.leads(room, Arrangement.as_found(), after.arrangement)
+  }
+
   prove every adjustment: Adjustment {
     if asks_for(command, room, adjustment)
         and adjustment.is_possible()
         and adjustment.leads(room, after.arrangement) {
-      Step.adjust(adjustment).leads(room, after.arrangement)
+      Step.adjust(adjustment).leads(room, Arrangement.as_found(), after.arrangement)
     }
   }
 }

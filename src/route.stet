@@ -1,5 +1,6 @@
 // The shortest way from the room as it stands to an ending. It has to be searched for, since
 // counting the differences between two rooms may assume a fourth adjustment on the way.
+// Throughout, `reset_to` is the room that `reset` goes back to.
 part proofs/searching
 
 import ./arrangement { Adjustment, Arrangement, Nudge, looks_are_all }
@@ -16,9 +17,14 @@ pub data Route { first: Step, length: Int }
 data Trail { room: Arrangement, first: Step? }
 
 // The game would accept this step in one room, and it would make the other.
-pub spec fn Step.leads(self, before: Arrangement, after: Arrangement) -> Bool {
+pub spec fn Step.leads(
+  self,
+  before: Arrangement,
+  reset_to: Arrangement,
+  after: Arrangement,
+) -> Bool {
   match self {
-    :reset => after == Arrangement.as_found()
+    :reset => after == reset_to
     :adjust(adjustment) => adjustment.is_possible()
       and adjustment.leads(before, after)
       and after.cost() <= 3
@@ -29,27 +35,35 @@ pub spec fn Step.leads(self, before: Arrangement, after: Arrangement) -> Bool {
   }
 }
 
-pub spec fn is_one_step(before: Arrangement, after: Arrangement) -> Bool {
-  any step: Step { step.leads(before, after) }
+pub spec fn is_one_step(before: Arrangement, reset_to: Arrangement, after: Arrangement) -> Bool {
+  any step: Step { step.leads(before, reset_to, after) }
 }
 
 // This is never none. It's optional so that a proof needn't show that every evening can be played.
 fn outcome(room: Arrangement) -> Ending? { ending(play(room)) }
 
 // Some way to the ending takes this many steps or fewer.
-spec fn is_within(room: Arrangement, wanted: Ending, steps: Int) -> Bool {
+spec fn is_within(room: Arrangement, reset_to: Arrangement, wanted: Ending, steps: Int) -> Bool {
   decreases steps
 
   if steps < 0 { return false }
   outcome(room) == wanted
     or (steps > 0 and any next: Arrangement {
-      is_one_step(room, next) and is_within(next, wanted, steps - 1)
+      is_one_step(room, reset_to, next) and is_within(next, reset_to, wanted, steps - 1)
     })
 }
 
 // The game would accept this step, and the ending is then within so many more.
-spec fn Step.begins_a_way(self, start: Arrangement, wanted: Ending, more: Int) -> Bool {
-  any next: Arrangement { @leads(start, next) and is_within(next, wanted, more) }
+spec fn Step.begins_a_way(
+  self,
+  start: Arrangement,
+  reset_to: Arrangement,
+  wanted: Ending,
+  more: Int,
+) -> Bool {
+  any next: Arrangement {
+    @leads(start, reset_to, next) and is_within(next, reset_to, wanted, more)
+  }
 }
 
 // `reset` has to come last, since the search prefers the route whose first step is earliest here.
@@ -82,14 +96,14 @@ pub fn every_step() -> List<Step> {
 }
 
 // The room after this step, or none if the step is refused or changes nothing.
-pub fn Step.taken_from(self, room: Arrangement) -> Arrangement? {
-  claim if result is some(next) { @leads(room, next) }
+pub fn Step.taken_from(self, room: Arrangement, reset_to: Arrangement) -> Arrangement? {
+  claim if result is some(next) { @leads(room, reset_to, next) }
   claim every next: Arrangement {
-    if @leads(room, next) and next != room { result == next }
+    if @leads(room, reset_to, next) and next != room { result == next }
   }
 
   next = match self {
-    :reset => Arrangement.as_found()
+    :reset => reset_to
 
     // It takes two nudges to get from back to forward.
     :adjust(:nudge(figure, nudge)) if (nudge == :untouched) == (room.nudge(figure) == :untouched) =>
@@ -101,18 +115,21 @@ pub fn Step.taken_from(self, room: Arrangement) -> Arrangement? {
 }
 
 // This is none if the room is already set for that ending. The search is breadth first.
-pub fn shortest_route(start: Arrangement, wanted: Ending) -> Route? uses nothing {
+pub fn shortest_route(start: Arrangement, reset_to: Arrangement, wanted: Ending) -> Route?
+    uses nothing {
   claim (result is none) == (outcome(start) == wanted)
 
   // There's no shorter way.
   claim if result is some(route) {
     route.length >= 1 and every steps: Int {
-      if is_within(start, wanted, steps) { steps >= route.length }
+      if is_within(start, reset_to, wanted, steps) { steps >= route.length }
     }
   }
 
   // The first step is accepted, and the rest of the way is one step shorter.
-  claim if result is some(route) { route.first.begins_a_way(start, wanted, route.length - 1) }
+  claim if result is some(route) {
+    route.first.begins_a_way(start, reset_to, wanted, route.length - 1)
+  }
 
   if outcome(start) == wanted { return none }
   steps = every_step()
@@ -121,34 +138,38 @@ pub fn shortest_route(start: Arrangement, wanted: Ending) -> Route? uses nothing
   var frontier: List<Trail> = [Trail { room: start, first: none }], length = 0
   var seen = Set.of([start])
   while not frontier.is_empty() {
-    invariant length >= 0 and misses(seen, wanted) and bars_the_way(start, wanted, seen, length)
-    invariant every trail in frontier { trail.is_sound(start, wanted, length) }
+    invariant length >= 0
+      and misses(seen, wanted)
+      and bars_the_way(start, reset_to, wanted, seen, length)
+    invariant every trail in frontier { trail.is_sound(start, reset_to, wanted, length) }
 
     spec nearer = seen
     var beyond = List<Trail>()
     for at, trail in frontier {
       invariant misses(seen, wanted) and every room in nearer { seen.has(room) }
       invariant every room in seen { nearer.has(room) or ends_in(beyond, room) }
-      invariant every room in nearer { ends_in(frontier[at..], room) or surrounds(seen, room) }
+      invariant every room in nearer {
+        ends_in(frontier[at..], room) or surrounds(seen, room, reset_to)
+      }
 
       spec so_far = seen
       for tried, step in steps {
         invariant misses(seen, wanted) and every room in so_far { seen.has(room) }
-        invariant every done in steps[..tried] { covers(seen, trail.room, done) }
+        invariant every done in steps[..tried] { covers(seen, trail.room, reset_to, done) }
 
-        next = step.taken_from(trail.room) else continue
+        next = step.taken_from(trail.room, reset_to) else continue
         if seen.has(next) { continue }
         first = trail.first else step
-        proof one_step_on(start, wanted, trail, length, step, next)
+        proof one_step_on(start, reset_to, wanted, trail, length, step, next)
         if outcome(next) == wanted { return Route { first, length: length + 1 } }
         seen.add(next)
         beyond.push(Trail { room: next, first })
       }
 
-      proof every_step_surrounds(seen, trail.room, steps)
+      proof every_step_surrounds(seen, trail.room, reset_to, steps)
     }
 
-    proof one_step_out(start, wanted, nearer, seen, length)
+    proof one_step_out(start, reset_to, wanted, nearer, seen, length)
     frontier = beyond
     length += 1
   }
@@ -157,24 +178,36 @@ pub fn shortest_route(start: Arrangement, wanted: Ending) -> Route? uses nothing
 }
 
 // Each step that's advised brings the ending just one step nearer, so the count comes true.
-pub proof fn advice_counts_down(room: Arrangement, wanted: Ending, next: Arrangement) {
-  claim if shortest_route(room, wanted) returns some(route) and route.first.leads(room, next) {
-    if shortest_route(next, wanted) returns rest { (rest?.length else 0) == route.length - 1 }
+pub proof fn advice_counts_down(
+  room: Arrangement,
+  reset_to: Arrangement,
+  wanted: Ending,
+  next: Arrangement,
+) {
+  claim if shortest_route(room, reset_to, wanted) returns some(route)
+      and route.first.leads(room, reset_to, next) {
+    if shortest_route(next, reset_to, wanted) returns rest {
+      (rest?.length else 0) == route.length - 1
+    }
   }
 
   prove every step: Step {
     every other: Arrangement {
-      if step.leads(room, next) and step.leads(room, other) { other == next }
+      if step.leads(room, reset_to, next) and step.leads(room, reset_to, other) { other == next }
     }
   } by {
-    has_one_result(room, step, next)
+    has_one_result(room, reset_to, step, next)
   }
 
   prove every steps: Int {
-    if steps >= 0 and is_one_step(room, next) and is_within(next, wanted, steps) {
-      is_within(room, wanted, steps + 1)
+    if steps >= 0
+        and is_one_step(room, reset_to, next)
+        and is_within(next, reset_to, wanted, steps) {
+      is_within(room, reset_to, wanted, steps + 1)
     }
   }
 
-  if shortest_route(next, wanted) returns some(rest) { prove is_within(next, wanted, rest.length) }
+  if shortest_route(next, reset_to, wanted) returns some(rest) {
+    prove is_within(next, reset_to, wanted, rest.length)
+  }
 }

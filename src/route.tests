@@ -1,7 +1,7 @@
 import ./helpers { arranged, every_arrangement }
 
 fn length_from(adjustments: [Adjustment], wanted: Ending) -> Int {
-  shortest_route(arranged(adjustments), wanted)?.length else 0
+  shortest_route(arranged(adjustments), Arrangement.as_found(), wanted)?.length else 0
 }
 
 expect length_from([], :catastrophe) == 0
@@ -13,6 +13,13 @@ test "a nudge that's the wrong way takes two steps to mend" {
     [:turn(:bottle, :colonel), :turn(:midair, :critic), :nudge(:dog, :back)],
     :perfect,
   ) == 2
+}
+
+test "a reset is a step to wherever it leads" {
+  astray = arranged([:turn(:chef, :tank), :turn(:aunt, :tank)])
+  good_start = arranged([:turn(:bottle, :colonel), :turn(:midair, :critic)])
+  expect shortest_route(astray, good_start, :perfect) == Route { first: :reset, length: 2 }
+  expect shortest_route(astray, astray, :perfect)?.length == 5
 }
 
 // A plain model, in the ticket's words. These are the rooms that one turn, nudge or swap leads to.
@@ -57,7 +64,7 @@ test "routes to the rarest endings match a plain model, and begin with a reset o
   by_reset = 1 + (distances.get(Arrangement.as_found()) else panic("three are enough"))
   for at in [1, 30, 70, 200, 900, 2500] + List.filled_by(12, n => (n + 1) * 6007) {
     room = rooms[at]
-    route = shortest_route(room, wanted)
+    route = shortest_route(room, Arrangement.as_found(), wanted)
     by_hand = neighbors(room).filter_map(next => distances.get(next)).min().map(rest => rest + 1)
     expect route?.length == min(by_hand else by_reset, by_reset)
     expect (route?.first == :reset) == (by_hand != route?.length)
