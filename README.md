@@ -25,6 +25,8 @@ Type one command on each line. For a first evening, try:
 | `nudge dog`, `nudge dog back` | Makes it arrive sooner or later. A forward nudge sets a still thing off |
 | `swap ring with lobster` | Each takes the other's place and heading |
 | `undo`, `reset` | Takes back the last change, or all of them |
+| `keep` | Remembers the room as it stands, so that `reset` comes back to it |
+| `forget` | Drops the kept room, so that `reset` puts everything back as you found it |
 | `pad` | Lists your adjustments, and the headings of what you've examined |
 | `resume` | Tells the evening, and returns you to the frozen second as you arranged it |
 | `endings` | Lists the sixteen endings by number, with the stars of your diary's entry for each |
@@ -36,12 +38,17 @@ Type one command on each line. For a first evening, try:
 Empty hands catch things. Someone with full hands is hit, and throws what they were holding, but
 nobody throws twice. The rest is there to be examined.
 
+To try one idea after another on top of a good start, `keep` it. Only a later `keep` replaces the kept
+room, and every run starts with nothing kept. Kept adjustments can be changed or undone, and still
+count toward the three. `undo` doesn't take back a `keep` or a `forget`.
+
 Each `resume` enters its arrangement in your diary. An ending keeps one entry: the most stars, then
 the fewest adjustments, then the earliest.
 
 A step is one `turn`, `nudge`, `swap` or `reset` that the game would accept at that point, so no
-route passes through a fourth adjustment. `undo` and `recall` aren't steps. `spoil` advises
-`reset` only when nothing else is as short.
+route passes through a fourth adjustment. `undo`, `recall`, `keep` and `forget` aren't steps. While a
+room is kept, `reset` is a step to that room, so an ending may be nearer or further than it was.
+`spoil` advises `reset` only when nothing else is as short.
 
 ### Keeping the diary
 

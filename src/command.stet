@@ -18,6 +18,8 @@ pub type Command =
   | swap(Noun, Noun)
   | undo
   | reset
+  | keep
+  | forget
   | resume
   | pad
   | endings
@@ -155,6 +157,8 @@ table bare_command(phrase: Str) -> Command? {
   "map" or "m"                                => :map
   "undo" or "u"                               => :undo
   "reset" or "restart" or "rewind" or "again" => :reset
+  "keep"                                      => :keep
+  "forget"                                    => :forget
   "resume" or "resume time" or "r" or "play" or "wait" => :resume
   "pad" or "notes" or "p" or "inventory" or "i" => :pad
   "endings" or "score"                        => :endings

@@ -17,6 +17,8 @@ test parse {
   "swap the lamb chop for the tray"   => :swap(:prop(:chop), :prop(:tray))
   "resume time"                       => :resume
   "again"                             => :reset
+  "KEEP."                             => :keep
+  "forget, please"                    => :forget
 }
 
 test "a line that's only partly understood isn't guessed at" {
@@ -24,6 +26,8 @@ test "a line that's only partly understood isn't guessed at" {
   expect parse("the") fails :unknown_verb
   expect parse("eat the cake") fails :unknown_verb
   expect parse("undo everything") fails :unknown_verb
+  expect parse("keep cork") fails :unknown_verb
+  expect parse("forget dog") fails :unknown_verb
   expect parse("examine the ceiling") fails :unknown_noun
   expect parse("turn cork toward") fails :usage(_)
   expect parse("turn cork left") fails :usage(_)

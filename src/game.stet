@@ -39,6 +39,7 @@ const help = """
     nudge dog, nudge dog back make it sooner or later, or set a still thing off
     swap ring with lobster    each takes the other's place and heading
     undo, reset               take back the last change, or all of them
+    keep, forget              have RESET come back to this room, or let it go
   And then:
     resume                    let time run, and read what happens
     endings                   your diary: each ending's number and best stars
@@ -57,18 +58,23 @@ pub type Game {
 
   // The arrangements that undo goes back to, oldest first.
   past: List<Arrangement> = [],
+
+  // The room that reset goes back to, in place of the room as it was found.
+  kept: Arrangement? = none,
   notebook: Notebook,
   pub readonly diary: Diary,
 }
-  // The waiter never has more than three adjustments, and can't undo his way to more.
+  // The waiter never has more than three adjustments, and can't undo or reset his way to more.
   claim @arrangement.cost() <= 3
   claim every earlier in @past { earlier.cost() <= 3 }
+  claim if @kept is some(room) { room.cost() <= 3 }
 
 // Why an adjustment wasn't made, in words for the player.
 type Objection { message: Text }
 
 pub fn Game.new(take diary: Diary = Diary()) -> Game {
   claim result.arrangement == Arrangement.as_found() and result.past.is_empty()
+  claim result.kept is none
 
   Game { arrangement: Arrangement.as_found(), notebook: Notebook(), diary }
 }
@@ -235,9 +241,24 @@ fn Game.undo(edit self) -> Text {
   "You think better of it. {tally(@arrangement)}"
 }
 
+fn Game.reset_to(self) -> Arrangement { @kept else Arrangement.as_found() }
+
 fn Game.reset(edit self) -> Text {
-  if @arrangement != Arrangement.as_found() { @rearrange(Arrangement.as_found()) }
-  "Everything is back as you found it, heaven help you. {tally(@arrangement)}"
+  room = @reset_to()
+  if @arrangement != room { @rearrange(room) }
+  how = if @kept is none { "as you found it, heaven help you" } else { "as you kept it" }
+  "Everything is back {how}. {tally(@arrangement)}"
+}
+
+fn Game.keep(edit self) -> Text {
+  @kept = @arrangement
+  "You fix the room in your mind. RESET will bring you back to this. {tally(@arrangement)}"
+}
+
+fn Game.forget(edit self) -> Text {
+  if @kept is none { return "You aren't keeping anything." }
+  @kept = none
+  "You let it go. RESET will put everything back as you found it."
 }
 
 fn Game.recall(edit self, wanted: Ending) -> Text {
@@ -282,12 +303,14 @@ fn Game.obey(edit self, command: Command) -> Text {
     :swap(one, other) => @adjust(:swap(@swappable(one), @swappable(other)))
     :undo => @undo()
     :reset => @reset()
+    :keep => @keep()
+    :forget => @forget()
     :resume => @resume()
     :pad => @notebook.pad(@arrangement)
     :endings => @diary.endings()
     :recall(wanted) => @recall(wanted)
-    :clue(wanted) => advice.clue(@arrangement, Arrangement.as_found(), wanted)
-    :spoil(wanted) => advice.spoiler(@arrangement, Arrangement.as_found(), wanted)
+    :clue(wanted) => advice.clue(@arrangement, @reset_to(), wanted)
+    :spoil(wanted) => advice.spoiler(@arrangement, @reset_to(), wanted)
     :hint => @notebook.next_hint()
     :help => help
     :quit => {

@@ -241,3 +241,64 @@ test "a clue or a spoiler counts the steps, and changes nothing" {
   expect game.respond(line) == reply
   expect game == Game()
 }
+
+test "keep and forget change only what's kept" {
+  before = after(["turn colonel to tank", "resume", "turn cork", "x dog"])
+  var game = copy before
+  expect game.respond("keep")
+    == "You fix the room in your mind. RESET will bring you back to this. (2 of 3 adjustments used.)"
+  expect game == Game { ..before, kept: before.arrangement }
+  expect game.respond("forget") == "You let it go. RESET will put everything back as you found it."
+  expect game.respond("forget") == "You aren't keeping anything."
+  expect game == before
+}
+
+test "each word for reset goes back to the kept room, as one change" {
+  word = each("reset", "restart", "rewind", "again")
+  var game = after(["pull dog", "keep", "turn chair", "swap ring tray"])
+  for _ in 0..2 {
+    expect game.respond(word) == "Everything is back as you kept it. (1 of 3 adjustments used.)"
+    expect game.arrangement.changes() == [:nudge(:dog, :back)]
+  }
+
+  expect game.respond("undo") == "You think better of it. (3 of 3 adjustments used.)"
+}
+
+test "the room can be kept as it was found" {
+  expect last_reply(["pull dog", "keep", "undo", "keep", "turn cork", "reset"])
+    == "Everything is back as you kept it. (0 of 3 adjustments used.)"
+}
+
+test "kept adjustments aren't locked, and aren't free" {
+  three: List<Str> = ["turn cork", "nudge dog", "swap ring tray", "keep"]
+  expect last_reply(three + ["turn chef"]).starts_with("Three adjustments")
+  expect changes_after(three + ["pull dog", "turn chef"]).has(:turn(:chef, :trolley))
+  expect changes_after(three + ["undo", "undo", "undo"]).is_empty()
+}
+
+test "whatever is done after keep, reset gives that room until it's replaced or forgotten" (
+  adjustments: List<Adjustment>,
+  commands: List<Command>,
+) {
+  var game = Game(), kept = attempted(adjustments)
+  game.arrangement = kept
+  _ = game.respond("keep")
+  for command in commands {
+    if command == :keep { kept = game.arrangement }
+    if command == :forget { kept = Arrangement.as_found() }
+    _ = game.obey(command) catch _ { continue }
+  }
+
+  _ = game.respond("reset")
+  expect game.arrangement == kept
+}
+
+test "a clue or a spoiler counts reset as a step to the kept room" {
+  astray: List<Str> = ["turn chef to tank", "turn aunt to tank"]
+  good_start: List<Str> = ["turn cork to colonel", "turn soup to critic", "keep", "undo", "undo"]
+  expect last_reply(good_start + astray + ["spoil 1"]).ends_with("2 steps away.\nTry: reset")
+  expect last_reply(astray + ["keep", "clue 1"]).ends_with("5 steps away.")
+  expect last_reply(astray + ["keep", "forget", "spoil 1"]).ends_with("4 steps away.\nTry: reset")
+}
+
+test "help lists keep and forget" { expect last_reply(["help"]).contains("\n  keep, forget  ") }

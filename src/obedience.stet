@@ -55,6 +55,10 @@ spec fn is_remembered(before: Game, after: Game) -> Bool {
   }
 }
 
+spec fn where_reset_leads(game: Game) -> Arrangement {
+  if game.kept is some(room) { room } else { Arrangement.as_found() }
+}
+
 spec fn moves_only_as_told(before: Game, command: Command, after: Game) -> Bool {
   room = before.arrangement
   match command {
@@ -65,7 +69,7 @@ spec fn moves_only_as_told(before: Game, command: Command, after: Game) -> Bool 
           and adjustment.leads(room, after.arrangement)
       })
     :undo if not before.past.is_empty() => after.past + [after.arrangement] == before.past
-    :reset => after.arrangement == Arrangement.as_found() and is_remembered(before, after)
+    :reset => after.arrangement == where_reset_leads(before) and is_remembered(before, after)
     :recall(wanted) if before.diary.entry(wanted) is some(entry) =>
       after.arrangement == entry and is_remembered(before, after)
     else => is_undisturbed(before, after)
@@ -97,18 +101,18 @@ spec fn keeps_the_diary(before: Game, command: Command, after: Game) -> Bool {
 pub proof fn every_move_is_a_step(before: Game, command: Command, after: Game) {
   require moves_only_as_told(before, command, after) and command is not :undo | :recall(_)
   claim after.arrangement == before.arrangement
-    or is_one_step(before.arrangement, Arrangement.as_found(), after.arrangement)
+    or is_one_step(before.arrangement, where_reset_leads(before), after.arrangement)
 
   room = before.arrangement
   prove if command == :reset {
-    Step.reset.leads(room, Arrangement.as_found(), after.arrangement)
+    Step.reset.leads(room, where_reset_leads(before), after.arrangement)
   }
 
   prove every adjustment: Adjustment {
     if asks_for(command, room, adjustment)
         and adjustment.is_possible()
         and adjustment.leads(room, after.arrangement) {
-      Step.adjust(adjustment).leads(room, Arrangement.as_found(), after.arrangement)
+      Step.adjust(adjustment).leads(room, where_reset_leads(before), after.arrangement)
     }
   }
 }
