@@ -420,3 +420,341 @@ test "a second run opens as found, with the first run's diary" with scenarios {
       """
   })
 }
+
+test "reset goes back to a good start" with scenarios {
+  with_game(() => {
+    lines: List<Str> = [
+      "turn the cork toward the Colonel",
+      "keep",
+      "nudge the dog back",
+      "swap the ring with the lobster",
+      "reset",
+      "pad",
+      "resume",
+    ]
+    expect replies(lines) == """
+      (You thread your way to the bar.)
+      You apply two fingers, as if straightening a fork. The cork is heading for the
+      Colonel, and will get there in 0.12 seconds.
+      (1 of 3 adjustments used.)
+      You fix the room in your mind. RESET will bring you back to this. (1 of 3
+      adjustments used.)
+      (You thread your way to table two.)
+      You give it the merest touch of the elbow. The Pekingese is leaping at the
+      critic, and will get there in 0.99 seconds.
+      (2 of 3 adjustments used.)
+      You exchange the ring and the lobster. If Aunt Augusta is startled while she
+      still has the ring, she will throw it at Edwin. The lobster is being offered
+      to Beatrice, and will get there in 0.90 seconds.
+      (3 of 3 adjustments used.)
+      Everything is back as you kept it. (1 of 3 adjustments used.)
+      Adjustments:
+        turned the cork toward the Colonel
+      Moving:
+        0.12 seconds  The cork is heading for the Colonel.
+        0.66 seconds  The Pekingese is leaping at the critic.
+        0.90 seconds  The ring is being offered to Beatrice.
+      Still, for now:
+        If Aunt Augusta is startled while she still has the lobster, she will
+          throw it at Edwin.
+      ~ Not Now, Edwin ~
+      1 of 5 stars
+      """
+  })
+}
+
+test "a reset to the kept room is one change, and undo doesn't take back a keep" with scenarios {
+  with_game(() => {
+    lines: List<Str> = [
+      "turn the cork toward the Colonel",
+      "keep",
+      "nudge the tureen back",
+      "reset",
+      "reset",
+      "undo",
+      "undo",
+      "undo",
+      "undo",
+      "reset",
+      "pad",
+    ]
+    expect replies(lines) == """
+      (You thread your way to the bar.)
+      You apply two fingers, as if straightening a fork. The cork is heading for the
+      Colonel, and will get there in 0.12 seconds.
+      (1 of 3 adjustments used.)
+      You fix the room in your mind. RESET will bring you back to this. (1 of 3
+      adjustments used.)
+      (You thread your way to the aisle.)
+      You give it the merest touch of the elbow. The tureen is heading for Beatrice,
+      and will get there in 0.84 seconds.
+      (2 of 3 adjustments used.)
+      Everything is back as you kept it. (1 of 3 adjustments used.)
+      Everything is back as you kept it. (1 of 3 adjustments used.)
+      You think better of it. (2 of 3 adjustments used.)
+      You think better of it. (1 of 3 adjustments used.)
+      You think better of it. (0 of 3 adjustments used.)
+      There's nothing to take back.
+      Everything is back as you kept it. (1 of 3 adjustments used.)
+      Adjustments:
+        turned the cork toward the Colonel
+      Moving:
+        0.12 seconds  The cork is heading for the Colonel.
+        0.56 seconds  The tureen is heading for Beatrice.
+      Still, for now: nothing that you've examined.
+      """
+  })
+}
+
+test "after forget, reset is as it was before" with scenarios {
+  with_game(() => {
+    lines: List<Str> = [
+      "forget",
+      "turn the cork toward the Colonel",
+      "keep",
+      "nudge the dog back",
+      "forget",
+      "look",
+      "pad",
+      "forget",
+      "reset",
+      "undo",
+    ]
+    expect replies(lines) == """
+      You aren't keeping anything.
+      (You thread your way to the bar.)
+      You apply two fingers, as if straightening a fork. The cork is heading for the
+      Colonel, and will get there in 0.12 seconds.
+      (1 of 3 adjustments used.)
+      You fix the room in your mind. RESET will bring you back to this. (1 of 3
+      adjustments used.)
+      (You thread your way to table two.)
+      You give it the merest touch of the elbow. The Pekingese is leaping at the
+      critic, and will get there in 0.99 seconds.
+      (2 of 3 adjustments used.)
+      You let it go. RESET will put everything back as you found it.
+      TABLE TWO
+      Chosen for its uninterrupted view of table nine. Aunt Augusta is holding the
+      lobster. The Pekingese is four feet off the ground.
+      You can walk north to table four, south to the bar or west to table nine.
+      Adjustments:
+        turned the cork toward the Colonel
+        nudged the Pekingese back
+      Moving:
+        0.12 seconds  The cork is heading for the Colonel.
+        0.99 seconds  The Pekingese is leaping at the critic.
+      Still, for now: nothing that you've examined.
+      You aren't keeping anything.
+      Everything is back as you found it, heaven help you. (0 of 3 adjustments
+      used.)
+      You think better of it. (2 of 3 adjustments used.)
+      """
+  })
+}
+
+test "a later keep replaces the kept room, and its adjustments aren't locked or free"
+    with scenarios {
+  with_game(() => {
+    lines: List<Str> = [
+      "turn the cork toward the Colonel",
+      "keep",
+      "turn the tureen toward the critic",
+      "keep",
+      "nudge the dog back",
+      "nudge the chef",
+      "turn the cork toward the violinist",
+      "again",
+      "nudge the tureen back",
+      "resume",
+      "rewind",
+      "pad",
+    ]
+    expect replies(lines) == """
+      (You thread your way to the bar.)
+      You apply two fingers, as if straightening a fork. The cork is heading for the
+      Colonel, and will get there in 0.12 seconds.
+      (1 of 3 adjustments used.)
+      You fix the room in your mind. RESET will bring you back to this. (1 of 3
+      adjustments used.)
+      (You thread your way to the aisle.)
+      You apply two fingers, as if straightening a fork. The tureen is heading for
+      the critic, and will get there in 0.56 seconds.
+      (2 of 3 adjustments used.)
+      You fix the room in your mind. RESET will bring you back to this. (2 of 3
+      adjustments used.)
+      (You thread your way to table two.)
+      You give it the merest touch of the elbow. The Pekingese is leaping at the
+      critic, and will get there in 0.99 seconds.
+      (3 of 3 adjustments used.)
+      Three adjustments are all that you dare. UNDO the last, put one back by hand,
+      or RESET.
+      (You thread your way to the bar.)
+      You apply two fingers, as if straightening a fork. The cork is heading for the
+      violinist, and will get there in 0.12 seconds.
+      (2 of 3 adjustments used.)
+      Everything is back as you kept it. (2 of 3 adjustments used.)
+      (You thread your way to the aisle.)
+      You give it the merest touch of the elbow. The tureen is heading for the
+      critic, and will get there in 0.84 seconds.
+      (3 of 3 adjustments used.)
+      ~ Nothing Whatever Happened ~
+      5 of 5 stars
+      Everything is back as you kept it. (2 of 3 adjustments used.)
+      Adjustments:
+        turned the tureen toward the critic
+        turned the cork toward the Colonel
+      Moving:
+        0.12 seconds  The cork is heading for the Colonel.
+        0.56 seconds  The tureen is heading for the critic.
+        0.66 seconds  The Pekingese is leaping at the critic.
+      Still, for now: nothing that you've examined.
+      """
+  })
+}
+
+test "a recall doesn't replace the kept room" with scenarios {
+  with_game(() => {
+    lines: List<Str> = [
+      "turn the Colonel toward the aquarium",
+      "resume",
+      "reset",
+      "swap the ring with the tray",
+      "swap the ring with the cork",
+      "keep",
+      "recall 11",
+      "restart",
+      "pad",
+      "undo",
+      "pad",
+    ]
+    expect replies(lines) == """
+      (You thread your way to table six.)
+      You apply two fingers, as if straightening a fork. The Colonel is falling
+      toward the aquarium, and will get there in 0.38 seconds.
+      (1 of 3 adjustments used.)
+      ~ Naval Manoeuvres ~
+      1 of 5 stars
+      Everything is back as you found it, heaven help you. (0 of 3 adjustments
+      used.)
+      You exchange the ring and the tray. If the head waiter is startled while he
+      still has the ring, he will throw it at Beatrice. The tray is being offered to
+      Beatrice, and will get there in 0.90 seconds.
+      (1 of 3 adjustments used.)
+      (You thread your way to the bar.)
+      You exchange the ring and the cork. The ring is heading for the violinist, and
+      will get there in 0.12 seconds. If the head waiter is startled while he still
+      has the cork, he will throw it at Beatrice.
+      (2 of 3 adjustments used.)
+      You fix the room in your mind. RESET will bring you back to this. (2 of 3
+      adjustments used.)
+      You put everything as it was for "Naval Manoeuvres". (1 of 3 adjustments
+      used.)
+      Everything is back as you kept it. (2 of 3 adjustments used.)
+      Adjustments:
+        swapped the ring with the tray
+        swapped the cork with the ring
+      Moving:
+        0.12 seconds  The ring is heading for the violinist.
+        0.38 seconds  The Colonel is falling toward the cake trolley.
+        0.90 seconds  The tray is being offered to Beatrice.
+      Still, for now:
+        If the head waiter is startled while he still has the cork, he will throw
+          it at Beatrice.
+      You think better of it. (1 of 3 adjustments used.)
+      Adjustments:
+        turned the Colonel toward the aquarium
+      Moving:
+        0.12 seconds  The cork is heading for the violinist.
+        0.38 seconds  The Colonel is falling toward the aquarium.
+        0.90 seconds  The ring is being offered to Beatrice.
+      Still, for now:
+        If the head waiter is startled while he still has the tray, he will throw
+          it at Beatrice.
+      """
+  })
+}
+
+test "keep and forget are whole commands, and the room can be kept as it was found" with scenarios {
+  with_game(() => {
+    lines: List<Str> = [
+      "keep cork",
+      "forget dog",
+      "KEEP.",
+      "undo",
+      "nudge the dog back",
+      "reset",
+      "forget",
+      "reset",
+    ]
+    expect replies(lines) == """
+      That's not among your duties. HELP lists them.
+      That's not among your duties. HELP lists them.
+      You fix the room in your mind. RESET will bring you back to this. (0 of 3
+      adjustments used.)
+      There's nothing to take back.
+      (You thread your way to table two.)
+      You give it the merest touch of the elbow. The Pekingese is leaping at the
+      critic, and will get there in 0.99 seconds.
+      (1 of 3 adjustments used.)
+      Everything is back as you kept it. (0 of 3 adjustments used.)
+      You let it go. RESET will put everything back as you found it.
+      Everything is back as you found it, heaven help you. (0 of 3 adjustments
+      used.)
+      """
+  })
+}
+
+test "a second run starts with nothing kept" with scenarios {
+  with_game(() => {
+    lines: List<Str> = [
+      "turn the Colonel toward the aquarium",
+      "resume",
+      "keep",
+      "forget",
+      "turn the cork toward the Colonel",
+      "keep",
+      "quit",
+    ]
+    expect replies(lines, "--diary evenings") == """
+      (You thread your way to table six.)
+      You apply two fingers, as if straightening a fork. The Colonel is falling
+      toward the aquarium, and will get there in 0.38 seconds.
+      (1 of 3 adjustments used.)
+      ~ Naval Manoeuvres ~
+      1 of 5 stars
+      You fix the room in your mind. RESET will bring you back to this. (1 of 3
+      adjustments used.)
+      You let it go. RESET will put everything back as you found it.
+      (You thread your way to the bar.)
+      You apply two fingers, as if straightening a fork. The cork is heading for the
+      Colonel, and will get there in 0.12 seconds.
+      (2 of 3 adjustments used.)
+      You fix the room in your mind. RESET will bring you back to this. (2 of 3
+      adjustments used.)
+      You hang your apron on the air, where it stays, and leave by the kitchen.
+      """
+
+    later: List<Str> = [
+      "forget",
+      "reset",
+      "recall 11",
+      "reset",
+    ]
+    expect replies(later, "--diary evenings") == """
+      You aren't keeping anything.
+      Everything is back as you found it, heaven help you. (0 of 3 adjustments
+      used.)
+      You put everything as it was for "Naval Manoeuvres". (1 of 3 adjustments
+      used.)
+      Everything is back as you found it, heaven help you. (0 of 3 adjustments
+      used.)
+      """
+  })
+}
+
+test "keep and forget don't write the diary's file" with scenarios {
+  with_game(() => {
+    _ = replies(["turn cork", "keep", "reset", "forget", "keep"], "--diary evenings")
+    expect read_file("evenings") is none
+  })
+}
