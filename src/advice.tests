@@ -25,13 +25,24 @@ test "it names what's flying, as the pad does" {
     == "turn the cork toward the air above the aisle"
 }
 
-fn game_in(room: Arrangement) -> Game {
-  var game = Game()
+// Makes a room from the one that was found.
+fn arrange(edit game: Game, room: Arrangement) {
   for change in room.changes() {
     _ = game.respond(instruction(game.arrangement, :adjust(change)))
   }
 
   expect game.arrangement == room
+}
+
+fn game_in(room: Arrangement, kept: Arrangement? = none) -> Game {
+  var game = Game()
+  if kept is some(start) {
+    arrange(edit game, start)
+    _ = game.respond("keep")
+    for _ in start.changes() { _ = game.respond("undo") }
+  }
+
+  arrange(edit game, room)
   game
 }
 
@@ -50,12 +61,14 @@ test "every instruction, typed as it's written, takes its step" {
 
 test "typing what the spoilers say counts down to the ending" (
   adjustments: List<Adjustment>,
+  kept_adjustments: List<Adjustment>?,
   wanted: Ending,
 ) {
   set_time_limit(120s)
-  var game = game_in(attempted(adjustments))
+  kept = kept_adjustments.map(each => attempted(each))
+  var game = game_in(attempted(adjustments), kept)
   ask = "spoil {Int(wanted) + 1}"
-  told = shortest_route(game.arrangement, found, wanted)?.length else 0
+  told = shortest_route(game.arrangement, kept else found, wanted)?.length else 0
   for left in reverse 1..=told {
     (promise, some(command)) = game.respond(ask).cut_text("\nTry: ") else panic("no step is given")
     expect promise.contains(" is {left} step")

@@ -41,11 +41,12 @@ fn neighbors(room: Arrangement) -> List<Arrangement> {
   adjustments.filter_map(each => some(room.adjusted(each) catch _ { return none }))
 }
 
-// How far each room is from these without a reset, if that's three steps or fewer. It works
-// backward, since any turn, nudge or swap can be put back by another.
+// How far each room is from these without a reset, if that's five steps or fewer. No route is
+// longer than six: three adjustments put back, and three made. It works backward, since any turn,
+// nudge or swap can be put back by another.
 fn distances_to(goals: [Arrangement]) -> Map<Arrangement, Int> {
   var distances = Map.of(goals, goal => (goal, 0))
-  for distance in 0..3 {
+  for distance in 0..5 {
     for room in distances.keys().filter(room => distances.get(room) == distance) {
       for next in neighbors(room) {
         if not distances.has(next) { distances[next] = distance + 1 }
@@ -61,12 +62,16 @@ test "routes to the rarest endings match a plain model, and begin with a reset o
   wanted = each(Ending.two_fiancees, :perfect, :critic_engaged, :new_dessert)
   rooms = every_arrangement(3)
   distances = distances_to(rooms.filter(room => ending(play(room)) == wanted))
-  by_reset = 1 + (distances.get(Arrangement.as_found()) else panic("three are enough"))
   for at in [1, 30, 70, 200, 900, 2500] + List.filled_by(12, n => (n + 1) * 6007) {
     room = rooms[at]
-    route = shortest_route(room, Arrangement.as_found(), wanted)
     by_hand = neighbors(room).filter_map(next => distances.get(next)).min().map(rest => rest + 1)
-    expect route?.length == min(by_hand else by_reset, by_reset)
-    expect (route?.first == :reset) == (by_hand != route?.length)
+
+    // Nothing is kept, or this room is, or some other one.
+    for reset_to in [Arrangement.as_found(), room, rooms[at / 2]] {
+      by_reset = distances.get(reset_to).map(rest => rest + 1)
+      route = shortest_route(room, reset_to, wanted) else panic("the room isn't set for it")
+      expect route.length == [by_hand, by_reset].filter_map(length => length).min()
+      expect (route.first == :reset) == (by_hand != route.length)
+    }
   }
 }

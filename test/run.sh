@@ -33,6 +33,11 @@ grep -q shopping.txt errors
 printf '%s\n' 'turn chef' 'pull dog' 'spoil 2' | timeout 1 "$PROGRAM" > out
 expect_text 'is 4 steps away. Try: reset'
 
+# With a bad start kept, a reset is no help, and the search goes as deep as it ever does.
+printf '%s\n' 'nudge chef' 'swap lobster tureen' 'turn air to aunt' keep undo undo undo \
+  'swap bouquet ring' 'swap violin bouquet' 'swap chop bouquet' 'spoil 2' | timeout 1 "$PROGRAM" > out
+expect_text 'is 6 steps away. Try: swap'
+
 # A line of ten megabytes, and then a long night of tries, still end in a perfect evening.
 {
   yes 'swap ring' | head -n 1000000 | tr '\n' ' '
