@@ -67,10 +67,14 @@ Each proof is about a command or an evening that doesn't panic. That none does i
 
 - **Only what you name moves.** A turn, nudge or swap either changes nothing, or moves what it names
   as asked and nothing else. `undo` restores the room from before the last change that hasn't been
-  undone, `reset` restores it as it was found, and `recall` sets it to the diary's entry, as one
-  change. No other command changes it, and nor does a line that isn't understood. To turn or nudge a
-  thing that someone has is to turn or nudge that person. Reading your words as a command is only
-  tested.
+  undone, `reset` restores it as it was kept or else as it was found, and `recall` sets it to the
+  diary's entry, as one change. No other command changes it, and nor does a line that isn't
+  understood. To turn or nudge a thing that someone has is to turn or nudge that person. Reading your
+  words as a command is only tested.
+- **A kept room stays kept.** After `keep`, `reset` gives exactly that room, whatever you've done
+  since, until you keep another or forget it. A new game has nothing kept. `keep` and `forget` change
+  nothing else: not the room, where you stand, what `undo` takes back or the diary. Their replies
+  are only tested.
 - **You get three adjustments.** The room is never more than three from how it was found, and no
   adjustment counts for more than one. One that's possible is made if you have one to spare, or if
   it leaves you within three. The turns that are possible are those listed in src/cast.stet.
@@ -87,8 +91,9 @@ Each proof is about a command or an evening that doesn't panic. That none does i
   are only tested.
 - **A clue is exact, and a spoiler keeps its word.** No way to the ending is shorter than the route
   that's found. Its first step is one that the game accepts, and the route from there is just one step
-  shorter, down to none when the room gives that ending. Putting the route into words that you can
-  type, advising `reset` last and answering within a second are only tested.
+  shorter, down to none when the room gives that ending. This holds whether or not a room is kept.
+  Putting the route into words that you can type, advising `reset` last and answering within a second
+  are only tested.
 - **Headings come true.** Whatever is moving when time resumes, or is set off later, either arrives
   where and when its heading says or is intercepted. Just one of those happens, just once, and nothing
   else arrives. What's set off later goes the way that was fixed for it while time was stopped. How
@@ -123,7 +128,8 @@ spills, the stars, the pad, the rest of reading commands and printing have examp
 
 Every arrangement is written as a diary's entry and read back. The real `main` saves on a simulated
 disk, through kills, power cuts and failed writes, and beside a second game. Routes to the four rarest
-endings are compared with a plain model, and spoilers are typed back into the game until it gets there.
+endings are compared with a plain model, and spoilers are typed back into the game until it gets there,
+both with and without a kept room.
 
 ## The code
 In src/, `cast` and `arrangement` are the frozen room, and `flight` works out the headings. `room`

@@ -288,6 +288,11 @@ fn Game.obey(edit self, command: Command) -> Text {
   claim grants_what_is_allowed(old self, command, self)
   claim if fails { is_undisturbed(old self, self) }
   claim keeps_the_diary(old self, command, self)
+  claim keeps_only_as_told(old self, command, self)
+  claim if command is :clue(_) | :spoil(_) {
+    succeeds and is_fair_advice(old self, command, result)
+  }
+
   claim if command == :resume {
     succeeds and result == account(@arrangement, play(@arrangement))
   }
@@ -334,7 +339,9 @@ pub fn Game.respond(edit self, line: Str) -> Text {
   claim if parse(line) returns command { moves_only_as_told(old self, command, self) }
   claim if parse(line) returns command { grants_what_is_allowed(old self, command, self) }
   claim if parse(line) returns command { keeps_the_diary(old self, command, self) }
-  claim if parse(line) fails _ { is_undisturbed(old self, self) and @diary == old @diary }
+  claim if parse(line) returns command { keeps_only_as_told(old self, command, self) }
+  claim if parse(line) returns command { is_fair_advice(old self, command, result) }
+  claim if parse(line) fails _ { identical(self, old self) }
 
   // Every word of the reply to `resume` depends on the arrangement alone.
   claim if parse(line) returns :resume {

@@ -97,6 +97,24 @@ spec fn keeps_the_diary(before: Game, command: Command, after: Game) -> Bool {
   }
 }
 
+// Only `keep` and `forget` change what's kept, and they change nothing else, even where he stands.
+spec fn keeps_only_as_told(before: Game, command: Command, after: Game) -> Bool {
+  match command {
+    :keep => identical(after, Game { ..before, kept: before.arrangement })
+    :forget => identical(after, Game { ..before, kept: none })
+    else => after.kept == before.kept
+  }
+}
+
+// The route that's advised is for the room that `reset` would really give.
+spec fn is_fair_advice(game: Game, command: Command, reply: Str) -> Bool {
+  match command {
+    :clue(wanted) => reply == advice.clue(game.arrangement, where_reset_leads(game), wanted)
+    :spoil(wanted) => reply == advice.spoiler(game.arrangement, where_reset_leads(game), wanted)
+    else => true
+  }
+}
+
 // Apart from `undo` and `recall`, no command is a shortcut that the search for a route leaves out.
 pub proof fn every_move_is_a_step(before: Game, command: Command, after: Game) {
   require moves_only_as_told(before, command, after) and command is not :undo | :recall(_)
