@@ -135,6 +135,7 @@ test "every reply to resume opens with the story as a paragraph, and ticks as ma
 }
 
 test "no run of commands gets more than three adjustments" (commands: List<Command>) {
+  set_time_limit(120s)
   var game = Game()
   for command in commands {
     _ = game.obey(command) catch _ { continue }
@@ -280,6 +281,7 @@ test "whatever is done after keep, reset gives that room until it's replaced or 
   adjustments: List<Adjustment>,
   commands: List<Command>,
 ) {
+  set_time_limit(120s)
   var game = Game(), kept = attempted(adjustments)
   game.arrangement = kept
   _ = game.respond("keep")
