@@ -63,51 +63,52 @@ diary is kept, so every run opens with the room as it was found.
 - If saving fails, the game says so on standard error, plays on, and tries again at the next `resume`.
 
 ## What's proved
-Each proof is about a command or an evening that doesn't panic. That none does is only tested.
+The proofs are about the room, the diary and the events of an evening. These are only tested, for
+every rule below:
+- that the game doesn't crash;
+- reading your words as a command;
+- putting the answer into words, including the story and the times and counts that you're told;
+- which ending and stars an evening earns.
 
+The rules:
 - **Only what you name moves.** A turn, nudge or swap either changes nothing, or moves what it names
-  as asked and nothing else. `undo` restores the room from before the last change that hasn't been
-  undone, `reset` restores it as it was kept or else as it was found, and `recall` sets it to the
-  diary's entry, as one change. No other command changes it, and nor does a line that isn't
-  understood. To turn or nudge a thing that someone has is to turn or nudge that person. Reading your
-  words as a command is only tested.
+  as asked and nothing else. To turn or nudge a thing that someone has is to turn or nudge that
+  person. `undo` takes back the last change that hasn't been undone. `reset` restores the room as it
+  was kept, or else as it was found. `recall` sets it to the diary's entry. No other command changes
+  the room, and nor does a line that isn't understood.
 - **A kept room stays kept.** After `keep`, `reset` gives exactly that room, whatever you've done
   since, until you keep another or forget it. A new game has nothing kept. `keep` and `forget` change
-  nothing else: not the room, where you stand, what `undo` takes back or the diary. Their replies
-  are only tested.
-- **You get three adjustments.** The room is never more than three from how it was found, and no
-  adjustment counts for more than one. One that's possible is made if you have one to spare, or if
-  it leaves you within three. The turns that are possible are those listed in src/cast.stet.
+  nothing else: not the room, where you stand, what `undo` takes back or the diary.
+- **You get three adjustments.** The room is never more than three adjustments from how it was found,
+  and no turn, nudge or swap counts for more than one. The limit never stops one that leaves you
+  within three.
 - **The same arrangement gives the same evening.** Every word of the reply to `resume` depends only
   on where things are, which way they face and how they're nudged.
-- **Unrelated adjustments can be made in either order.** If both orders are accepted, they make the
+- **The order of unrelated adjustments doesn't matter.** If both orders are accepted, they make the
   same arrangement. Two are related if both turn the same thing, both nudge it, or one swaps a thing
-  that the other names. So `turn tureen toward critic` and then `swap tureen with ring` sends the ring
-  to the critic, but the other way round, Edwin offers her the tureen.
+  that the other names. Then the order can matter: `turn tureen toward critic` and then
+  `swap tureen with ring` sends the ring to the critic, but the other way round, Edwin offers her the
+  tureen.
 - **The diary keeps your best.** Each entry is within three adjustments and gives the ending that it's
   kept under, even if it came from a file. After `resume`, that evening's ending has an entry at least
   as good. An entry is only replaced by one with more stars, or as many and fewer adjustments, and no
-  other command changes the diary. The words of `endings`, and that a saved diary reads back the same,
-  are only tested.
-- **A clue is exact, and a spoiler keeps its word.** No way to the ending is shorter than the route
-  that's found. Its first step is one that the game accepts, and the route from there is just one step
-  shorter, down to none when the room gives that ending. This holds whether or not a room is kept.
-  Putting the route into words that you can type, advising `reset` last and answering within a second
-  are only tested.
-- **Headings come true.** Whatever is moving when time resumes, or is set off later, either arrives
-  where and when its heading says or is intercepted. Just one of those happens, just once, and nothing
-  else arrives. What's set off later goes the way that was fixed for it while time was stopped. How
-  long each journey takes, and so how much a nudge changes it, is only tested.
+  other command changes the diary. Saving it to a file and getting it back are only tested.
+- **A clue is exact, and a spoiler keeps its word.** No route to the ending has fewer steps than the
+  one that's found, whether or not a room is kept. The game accepts its first step, and the ending is
+  then just one step nearer, until the room gives it. `undo`, `recall` and `forget` aren't steps, so
+  they may get you there sooner. Advising `reset` last and answering within a second are only tested.
+- **Headings come true.** Whatever is moving when time resumes goes the way it faces. Everything that
+  moves, then or later, either arrives when it's due or is intercepted, just once. Nothing else
+  arrives. How long each journey takes, nudged or not, is only tested. So are the forecasts that begin
+  with "If": that a fright or a fall does set a still thing off, and toward where you turned it.
 - **An interception has a cause.** Something has arrived first, or in the same instant: at the
   Colonel to stop his fall, at the dog to stop his leap, in midair to stop what's passing there, or at
   Edwin or the gong to stop the proposal. Nothing else can be intercepted. That such an arrival does
   intercept is only tested.
 - **Nothing vanishes or is in two places.** After each arrival, each of the nine small things is in
-  just one place: in the air, with one person, or where one recorded event left it. Nobody has two in
-  their hands. That it's the right person, or the right event, is only tested.
+  just one place: in the air, with one person, or where it came to rest. Nobody has two in their
+  hands. That it's the right person or resting place is only tested.
 - **Events come in time order,** and every evening ends.
-
-The last four stop at the headings and the list of events. Putting those into words is only tested.
 
 ## What's tested
 The tests play all 77,131 arrangements within the limit, count them a second way, and check that:
