@@ -36,3 +36,40 @@ README.md or NOTES.md allows each of these, but a player could be caught out.
 5. **What hits the gong drops out of the story.** After `turn cork toward gong` and
    `swap tureen with cork`, four pints of soup hit the gong and are never mentioned again. The proof
    that nothing vanishes counts them as lying there, but the player isn't told.
+
+## 2027-01-09, a second look, of commit 628208f
+**No bug found.** This looked where the review above didn't.
+
+### What was tried, on the built program
+- For all 77,131 arrangements, the pad was read beside the story. Each heading was kept or intercepted,
+  each throw went where its "If" said, and "in the same instant" agreed with the times. The pad's
+  adjustments, typed back as commands, gave the same evening.
+- 480 spoilers with no room kept, followed to all sixteen endings, and each diary entry recalled in a
+  new run. The slowest reply took 0.12 s. The fifth hint gives five stars.
+- The diary's file and its folder without permission to read, write or search. A full disk and a kill
+  at the real write, sync and rename of a save. Earlier entries always survived, and each failed save
+  was reported and retried.
+- Odd paths and options, and diaries edited by hand: a byte-order mark, a repeated or unknown key, deep
+  nesting, 200,000 entries, and 500 MB of noise.
+- Ctrl-C, Ctrl-D, a closed terminal, a suspended game beside another, closed or full standard streams,
+  and playing a line at a time through pipes.
+
+### For the owner to decide
+The five above are still open. These are new.
+1. **Two things thrown in the same instant don't always arrive in the cast's order.** Type
+   `turn beatrice toward edwin`, `nudge chef`, `nudge head waiter` and `resume`. Aunt Augusta and
+   Beatrice both throw at Edwin at 0.20 seconds. NOTES.md settles a tie by which "set off first", and
+   then by the cast's table, where Beatrice is higher. By the table, her bouquet would hit him and he'd
+   catch the lobster. In the game the lobster is first, and he's a casualty. That's right only if "set
+   off first" means told first, even within one instant. About 400 arrangements have such a tie, nearly
+   all between things with different targets.
+2. **An accepted token isn't held by anyone, and the player isn't told.** Type `swap ring with tray`,
+   `nudge edwin` and `resume`. Beatrice accepts the tray, and is then soaked by the soup, while Edwin
+   catches the lobster by hand. Examining the tray promises that the first thing thrown at whoever
+   holds it lands safely. Neither the story nor NOTES.md says that she has put it down.
+3. **Some of the game's own words are refused.** `examine chef` calls him Monsieur Gaspard, but
+   `examine Gaspard` says "You don't see that here". So do Mrs. Thrale, Sprague and Bellini, and
+   `turn cork toward Colonel Bagshot` is refused too. Bismarck and Augusta are understood.
+4. **Swapping two people swaps what they hold.** `swap chef with critic` exchanges the crêpe and the
+   chop, and both people stay put. The reply says so, but the rule is that only what you name moves,
+   and README.md makes an exception only for a turn or a nudge.
