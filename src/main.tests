@@ -117,6 +117,32 @@ test "a save that fails is reported, and tried again at the next resume" with sc
   })
 }
 
+const lost_warning = "table-nine: the diary still wasn't saved, so its newest entries are lost: "
+
+test "leaving saves an entry whose folder was missing at the resume" with scenarios {
+  with_game(() => {
+    process = start_command("--diary late/x")
+    type_in(process, dunk)
+    warning = process.stderr()
+    expect warning.contains("wasn't saved")
+
+    write_file("late/other", "")
+    type_in(process, "quit\n")
+    expect process.wait_for_exit(1s) == 0 and process.stderr() == warning
+    expect run_command("--diary late/x", input: "endings\n").stdout
+      .contains("11. Naval Manoeuvres (1 of 5 stars)")
+  })
+}
+
+test "leaving says that entries are lost if their folder is still missing" with scenarios {
+  input = each("resume\nquit\n", "resume\npad\n")
+  with_game(() => {
+    run = run_command("--diary late/x", input: input)
+    expect run.exit_code == 0 and run.stdout == run_command("", input: input).stdout
+    expect run.stderr.lines()[1..] == ["{lost_warning}\"late/x\": no such file or folder"]
+  })
+}
+
 test "two games that share a diary keep each other's best" with scenarios {
   with_game(() => {
     early = start_command("--diary evenings", has_terminal: true)
