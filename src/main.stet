@@ -7,6 +7,7 @@ import ./diary_file
 import ./game { Game }
 
 const line_width = 78
+const lost_warning = "table-nine: the diary still wasn't saved, so its newest entries are lost: "
 
 // A farce in one frozen second. Type `help` once it has started.
 data Options {
@@ -42,7 +43,18 @@ fn try_to_save(path: Path, diary: Diary) -> Bool {
   true
 }
 
+spec fn is_on_file(diary: Diary) -> Bool {
+  (any diary_file.load(_) returned loaded { diary == loaded })
+    or any diary_file.save(_, saved) returned _ { diary == saved }
+}
+
 fn play(diary_path: Path?) {
+  // However it ends, the diary is as it was loaded or saved, or the player is told of the loss.
+  claim diary_path is none
+    or Game.respond never called
+    or (last Game.respond(played, _) returned _ and is_on_file(played.diary))
+    or any io.print_error(message) returned _ { message.starts_with(lost_warning) }
+
   has_prompt = Terminal.is_terminal(:input) and Terminal.is_terminal(:output)
   var saved = if diary_path is some(path) { diary_file.load(path) } else { Diary() }
   var game = Game(saved), input = io.stdin()

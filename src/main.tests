@@ -117,8 +117,6 @@ test "a save that fails is reported, and tried again at the next resume" with sc
   })
 }
 
-const lost_warning = "table-nine: the diary still wasn't saved, so its newest entries are lost: "
-
 test "leaving saves an entry whose folder was missing at the resume" with scenarios {
   with_game(() => {
     process = start_command("--diary late/x")
@@ -139,7 +137,60 @@ test "leaving says that entries are lost if their folder is still missing" with 
   with_game(() => {
     run = run_command("--diary late/x", input: input)
     expect run.exit_code == 0 and run.stdout == run_command("", input: input).stdout
-    expect run.stderr.lines()[1..] == ["{lost_warning}\"late/x\": no such file or folder"]
+    expect run.stderr.lines()[1..] == [
+      `table-nine: the diary still wasn't saved, so its newest entries are lost: "late/x": no such file or folder`,
+    ]
+  })
+}
+
+// A save is blocked by a shopping list that's put in the diary's place.
+type Move = dunk | dunk_better | resume_as_found | block_or_unblock
+
+// The list that `endings` gave in this output, if it had any entries.
+fn listing(output: Str) -> Text? {
+  Text((try output.cut_text("Your best is").1).cut_text("\n\n").0)
+}
+
+test "after any four moves, leaving has saved every entry, or says that some are lost"
+    with scenarios {
+  set_time_limit(120s)
+  moves = [each(Move.all), each(Move.all), each(Move.all), each(Move.all)]
+  is_quit = each(true, false)
+  with_game(() => {
+    process = start_command("--diary evenings")
+    type_in(process, "look\n")
+    var put_aside: Text? = none
+    for move in moves {
+      match move {
+        :dunk => type_in(process, "reset\n{dunk}")
+        :dunk_better => type_in(process, "reset\n{dunk_better}")
+        :resume_as_found => type_in(process, "reset\nresume\n")
+        :block_or_unblock => if put_aside.take() is some(diary) {
+          write_file("evenings", diary)
+        } else {
+          put_aside = read_file("evenings") else ""
+          write_file("evenings", "lemons\n")
+        }
+      }
+    }
+
+    type_in(process, "endings\n")
+    said_before = process.stderr()
+    if is_quit { process.type_text("quit\n") } else { process.close_input() }
+    expect process.wait_for_exit(1s) == 0
+
+    if put_aside is some(diary) {
+      expect read_file("evenings") == "lemons\n"
+      write_file("evenings", diary)
+    }
+
+    later = run_command("--diary evenings", input: "endings\n")
+    if listing(later.stdout) == listing(process.stdout()) {
+      expect process.stderr() == said_before
+    } else {
+      expect put_aside is not none
+      expect process.stderr() == "{said_before}{lost_warning}\"evenings\": this isn't a diary\n"
+    }
   })
 }
 
