@@ -4,6 +4,9 @@
 - Should `spoil` ever advise `forget`? From a kept room, `forget` and then `reset` can take less typing
   than putting its adjustments back by hand. For now `forget` isn't a step, as `undo` and `recall`
   aren't, so following a spoiler never costs you the room that you kept.
+- Is Ctrl-C, or a hang-up, a way of leaving (rule 12)? For now a signal ends the game at once, with no
+  last try at saving, and so does a reply to a closed pipe before `quit`. The warning at the failed
+  `resume` is then all that's said.
 
 ## Rules that must always hold
 1. Nothing moves while time is stopped unless I move it, and then only what I named moves.
@@ -21,6 +24,7 @@
 10. `keep` and `forget` move nothing.
 11. After `keep`, `reset` gives me exactly that room, whatever I've done since, until I keep another
     or forget it.
+12. When I leave, every entry is saved, or I'm told that some are lost.
 
 ## Other rules that a player would notice
 - "A few" adjustments is three. They're counted by how the room differs from how it was found, so
@@ -73,6 +77,8 @@
 - An ending's number is in digits. It may have "please" or closing punctuation with it, as any
   command may, but nothing else, so `clue table 9` is refused.
 - With `--diary`, an entry is saved at the `resume` that makes it. A failed save is reported, and
-  tried again at each later `resume`. A file that can't be used is never overwritten.
+  tried again at each later `resume` and on leaving. A file that can't be used is never overwritten.
+- To leave is to `quit` or to end the input. The last try is also made if the input can't be read or
+  the prompt can't be shown, though the exit code is then 1.
 - Two games can share a diary's file, which keeps the better entry of each ending. A game sees the
   other's entries only when it's next started.

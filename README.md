@@ -61,6 +61,9 @@ diary is kept, so every run opens with the room as it was found.
 - A file that can't be read, isn't a diary or holds an arrangement that the game wouldn't allow is
   left untouched. The game names it on standard error, and exits with 1.
 - If saving fails, the game says so on standard error, plays on, and tries again at the next `resume`.
+- If anything is unsaved at `quit` or the end of the input, the game tries once more. If that fails too,
+  it says on standard error that the newest entries are lost, and still exits with 0. With nothing
+  unsaved, leaving doesn't touch the file.
 
 ## What's proved
 The proofs are about the room, the diary and the events of an evening. These are only tested, for
@@ -93,6 +96,9 @@ The rules:
   kept under, even if it came from a file. After `resume`, that evening's ending has an entry at least
   as good. An entry is only replaced by one with more stars, or as many and fewer adjustments, and no
   other command changes the diary. Saving it to a file and getting it back are only tested.
+- **Leaving loses nothing in silence.** With `--diary`, when the game stops, its diary is one that it
+  loaded or saved without a failure, or it has written the warning that entries are lost. That doesn't
+  cover being ended by a signal or a closed pipe. That it only warns after a last try is only tested.
 - **A clue is exact, and a spoiler keeps its word.** No route to the ending has fewer steps than the
   one that's found, whether or not a room is kept. The game accepts its first step, and the ending is
   then just one step nearer, until the room gives it. `undo`, `recall` and `forget` aren't steps, so

@@ -43,6 +43,12 @@ fn try_to_save(path: Path, diary: Diary) -> Bool {
   true
 }
 
+fn save_before_leaving(diary_path: Path?, diary: Diary, saved: Diary) {
+  if diary_path is some(path) and diary != saved {
+    diary_file.save(path, diary) catch e { io.print_error("{lost_warning}{e}") }
+  }
+}
+
 spec fn is_on_file(diary: Diary) -> Bool {
   (any diary_file.load(_) returned loaded { diary == loaded })
     or any diary_file.save(_, saved) returned _ { diary == saved }
@@ -58,10 +64,21 @@ fn play(diary_path: Path?) {
   has_prompt = Terminal.is_terminal(:input) and Terminal.is_terminal(:output)
   var saved = if diary_path is some(path) { diary_file.load(path) } else { Diary() }
   var game = Game(saved), input = io.stdin()
-  show(game.introduction())
+  var reply = game.introduction()
   while not game.is_over {
-    if has_prompt { io.write_stdout("> ") }
-    line = input.read_line() else break
+    invariant diary_path is none or is_on_file(saved)
+    invariant if last Game.respond(played, _) returned _ { identical(played.diary, game.diary) }
+
+    show(reply)
+    typed = {
+      if has_prompt { io.write_stdout("> ") }
+      input.read_line()
+    } catch e {
+      save_before_leaving(diary_path, game.diary, saved)
+      fail e
+    }
+
+    line = typed else break
     times_resumed = game.times_resumed
     reply = game.respond(line.utf8_lossy())
 
@@ -69,9 +86,11 @@ fn play(diary_path: Path?) {
     if diary_path is some(path) and game.times_resumed > times_resumed and game.diary != saved {
       if try_to_save(path, game.diary) { saved = game.diary }
     }
-
-    show(reply)
   }
+
+  // This comes before the farewell, since printing to a closed pipe ends the program.
+  save_before_leaving(diary_path, game.diary, saved)
+  if game.is_over { show(reply) }
 }
 
 fn main() -> u8 {

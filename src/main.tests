@@ -143,6 +143,29 @@ test "leaving says that entries are lost if their folder is still missing" with 
   })
 }
 
+test "quit saves even if nobody is left to read the farewell" with scenarios {
+  with_game(() => {
+    process = start_command("--diary late/x")
+    type_in(process, dunk)
+    write_file("late/other", "")
+    process.close_output()
+    type_in(process, "quit\n")
+    expect run_command("--diary late/x", input: "endings\n").stdout
+      .contains("11. Naval Manoeuvres (1 of 5 stars)")
+  })
+}
+
+test "with nothing unsaved, leaving doesn't touch the file" with scenarios {
+  with_game(() => {
+    process = start_command("--diary evenings")
+    type_in(process, dunk)
+    remove_file("evenings")
+    type_in(process, "quit\n")
+    expect process.wait_for_exit(1s) == 0 and process.stderr() == ""
+    expect read_file("evenings") is none
+  })
+}
+
 // A save is blocked by a shopping list that's put in the diary's place.
 type Move = dunk | dunk_better | resume_as_found | block_or_unblock
 
