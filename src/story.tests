@@ -42,6 +42,19 @@ test "Beatrice doesn't answer before anyone can ask when Edwin has just asked" {
   expect not story.contains("before anyone can ask")
 }
 
+test "whoever accepts anything but the ring sets it down at once" {
+  tray: List<Adjustment> = [:swap(:ring, :tray), :nudge(:edwin, :forward)]
+  expect told(tray)
+    .contains("says yes anyway, and sets the tray down beside her, and now the crêpe")
+  expect told(tray + [:turn(:edwin, :aunt)])
+    .contains("not going to quibble, and sets the tray down beside her, and now the crêpe")
+  expect told([:turn(:bottle, :colonel), :swap(:tureen, :ring), :turn(:edwin, :critic)])
+    .contains("and accepts, and sets the tureen down beside her, and the room")
+  expect told([:swap(:ring, :bouquet), :nudge(:edwin, :forward)])
+    .contains("says yes anyway, and sets the bouquet down beside her, and puts on the ring")
+  expect told([:nudge(:edwin, :forward)]).contains("has reached the verb, and now the crêpe")
+}
+
 test "a dog who has left the premises comes back before the soup lands on him" {
   expect told([:swap(:cork, :violin), :turn(:bottle, :dog), :turn(:midair, :dog)])
     .contains("descends upon the Pekingese, who is back for more and climbs in")
