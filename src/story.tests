@@ -1,6 +1,7 @@
 import ./arrangement { Adjustment }
 import ./evening { play }
 import ./helpers { arranged, every_arrangement }
+import ./onlooker { Onlooker, Spot }
 
 fn told(adjustments: [Adjustment]) -> Text { tell(play(arranged(adjustments))) }
 
@@ -153,6 +154,37 @@ test "every story says what was set off or stolen, and where it went" {
 
         expect words.contains("{lead} {next.target.title}")
       }
+    }
+  }
+}
+
+// Whether these words tell a reader where a thing has gone, now that it has left someone's hands.
+fn accounts_for(words: Str, prop: Prop, now: Spot) -> Bool {
+  match now {
+    :flying => words.contains("{prop.title} at") or words.contains("{prop.title} over his shoulder")
+    :landed(_) => words.contains("lifts {prop.title} out of")
+
+    // A ring that's accepted is taken to be worn.
+    :kept(_) if prop == :ring =>
+      ["the verb", "to quibble", "and accepts", "puts on the ring"].any(yes => words.contains(yes))
+    :kept(person) => words.contains("sets {prop.title} down beside her")
+      or words.contains("{prop.title}, which {pronouns(person).they} sets down")
+    :held(_) => false
+  }
+}
+
+test "every story says where each thing goes when it leaves someone's hands, and sets nothing else down" {
+  set_time_limit(120s)
+  for arrangement in every_arrangement(3) {
+    evening = play(arrangement)
+    var onlooker = Onlooker(arrangement)
+    for at, words in consequences(evening) {
+      held = Prop.all.filter(prop => onlooker.spot(prop) is :held(_))
+      onlooker.watch(evening.beats[at])
+      let_go = held.filter(prop => onlooker.spot(prop) is not :held(_))
+      for prop in let_go { expect accounts_for(words, prop, onlooker.spot(prop)) }
+      expect words.count("down beside her") + words.count("sets down")
+        == let_go.count(prop => prop != :ring and onlooker.spot(prop) is :kept(_))
     }
   }
 }
