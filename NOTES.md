@@ -52,6 +52,8 @@
 - A proposal is refused by anyone who is a casualty by then, and otherwise accepted, whatever is
   offered. Beatrice is also engaged if she catches the ring, even as a casualty, and whatever she
   says to a proposal before or after.
+- Whoever accepts anything but the ring sets it down beside her at once, and the story says so. She
+  isn't holding it, so a tray or a violin is then no use to her.
 - The Colonel can catch while he's in the aquarium, someone on fire can catch the dog, and someone
   with the dog under one arm can still catch. A squashed cake is still delivered as "all three tiers".
 - The story doesn't say what becomes of a thing that hits the gong, even the soup. Nobody is splashed.

@@ -124,7 +124,7 @@ The tests play all 77,131 arrangements within the limit, count them a second way
 - what you're told of the gong, the violin, the tray, empty hands, the dog, the Colonel's chair and
   the air above the aisle is what happens;
 - the story is one sentence that names each arrival in order, and tells with it what that arrival
-  intercepted, set off or stole;
+  intercepted, set off or stole, and what was put down;
 - the story remembers who has been asked and who has said yes, agrees with the score about it, and
   brings the dog or the trolley back before it's met again;
 - each ending speaks of something that its story told;

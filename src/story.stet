@@ -213,7 +213,11 @@ fn phrase(incident: Incident, beat: Beat, earlier: [Beat]) -> Text {
     :stolen(prop) =>
       ", lifts {prop.title} out of {words.their} hand in passing and swallows it whole"
     :pounced => " and goes for {words.their} ear with his tongue"
-    :accepted => acceptance(target, prop_of(flight))
+    :accepted => {
+      token = prop_of(flight)
+      acceptance(target, token)
+        + if token == :ring { "" } else { ", and sets {token.title} down beside her" }
+    }
     :refused if happened_to(target, :ring_put_on, earlier) =>
       ", who is already wearing his ring and says, \"Once will do, Edwin\""
     :refused => ", who looks down at herself and says, \"Not now, Edwin\""
