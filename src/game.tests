@@ -304,3 +304,39 @@ test "a clue or a spoiler counts reset as a step to the kept room" {
 }
 
 test "help lists keep and forget" { expect last_reply(["help"]).contains("\n  keep, forget  ") }
+
+test "people answer to their own names as they do to the game's" {
+  (line, as_before) = each(
+    ("examine Gaspard", "examine chef"),
+    ("x Mrs. Thrale", "x critic"),
+    ("Mr Sprague", "head waiter"),
+    ("go to Signor Bellini", "go to violinist"),
+    ("x Edwin Pell", "x edwin"),
+    ("x Miss Beatrice Lark", "x beatrice"),
+    ("x Augusta Lark", "x aunt"),
+    ("turn cork toward Colonel Bagshot", "turn cork toward colonel"),
+    ("nudge Pell back", "nudge edwin back"),
+    ("swap Monsieur Gaspard with Thrale", "swap chef with critic"),
+    ("swap Thrale Gaspard", "swap critic chef"),
+  )
+  expect last_reply([line]) == last_reply([as_before]) and after([line]) == after([as_before])
+}
+
+test "a name that fits both Miss Larks is refused, and changes nothing" {
+  name = each("Lark", "Miss Lark")
+  line = each(
+    "{name}",
+    "x {name}",
+    "go to {name}",
+    "turn {name}",
+    "turn tureen toward {name}",
+    "turn chef toward {name}",
+    "nudge {name} back",
+    "swap {name} with ring",
+    "swap ring with {name}",
+    "swap Edwin Lark",
+  )
+  var game = Game()
+  expect game.respond(line) == "That could mean Beatrice or Aunt Augusta. Be more particular."
+  expect game == Game()
+}
