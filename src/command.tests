@@ -1,3 +1,5 @@
+import ./arrangement { Arrangement }
+import ./scenery { describe_figure }
 import ./wording { capitalized }
 
 test parse {
@@ -63,6 +65,61 @@ test "everything can be called by the name that the game gives it" {
   for place in Place.all { expect parse("go to {place.title}") == :go(:place(place)) }
 }
 
+// The words of the name that examining someone opens with, such as "Mrs." and "Thrale".
+fn introduced_as(figure: Figure) -> List<Text> {
+  var name = List<Text>()
+  for word in describe_figure(Arrangement.as_found(), figure).words() {
+    if not (word[0] is 'A'..='Z') { break }
+    name.push(word.trim_suffix(","))
+  }
+
+  name
+}
+
+fn everyone() -> List<Figure> {
+  Figure.all.filter(figure => figure.is_person or figure == :dog)
+}
+
+// Someone's whole name and each tail of it, with and without a full stop, unless it's shared.
+fn own_names(figure: Figure) -> Set<Text> {
+  words = introduced_as(figure)
+  var forms = Set<Text>()
+  for at in 0..words.size {
+    form = words[at..].join(" ")
+    if everyone().count(other => introduced_as(other).join(" ").ends_with(form)) == 1 {
+      forms.extend([form, form.replace(".", "")])
+    }
+  }
+
+  forms
+}
+
+test "everyone answers to the name that examining them gives" {
+  for figure in everyone() {
+    expect own_names(figure).has(introduced_as(figure).join(" "))
+    for name in own_names(figure) {
+      for line in [name, "examine {name}"] { expect parse(line) == :examine(:figure(figure)) }
+      expect parse("go to {name}") == :go(:figure(figure))
+      expect parse("nudge {name} back") == :nudge(:figure(figure), :back)
+      expect parse("turn {name} left") fails :usage(_)
+    }
+  }
+}
+
+test "a title is no name by itself, or with someone else's" {
+  for title in ["Miss", "Mrs.", "Mrs", "Mr.", "Mr", "Signor", "Monsieur"] {
+    expect parse(title) fails :unknown_verb
+    expect parse("x {title}") fails :unknown_noun
+  }
+
+  for one in everyone() {
+    title = introduced_as(one)[0]
+    for other in everyone().filter(other => introduced_as(other)[0] != title) {
+      for name in own_names(other) { expect understood("x {title} {name}") is none }
+    }
+  }
+}
+
 // Each thing under the name that the game gives it, and some under the other names that it knows.
 fn names() -> List<(Text, Noun)> {
   var names: List<(Text, Noun)> = [
@@ -75,6 +132,10 @@ fn names() -> List<(Text, Noun)> {
     ("me", :waiter),
   ]
   for figure in Figure.all { names.push((figure.title, :figure(figure))) }
+  for figure in everyone() {
+    for name in own_names(figure) { names.push((name, :figure(figure))) }
+  }
+
   for prop in Prop.all { names.push((prop.title, :prop(prop))) }
   for place in Place.all { names.push((place.title, :place(place))) }
   names
