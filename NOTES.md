@@ -25,6 +25,7 @@
 11. After `keep`, `reset` gives me exactly that room, whatever I've done since, until I keep another
     or forget it.
 12. When I leave, every entry is saved, or I'm told that some are lost.
+13. Everyone answers to the name that examining them gives.
 
 ## Other rules that a player would notice
 - "A few" adjustments is three. They're counted by how the room differs from how it was found, so
@@ -61,6 +62,10 @@
   story doesn't mention it again. One that's sent into midair ends up in the chandelier.
 - Two names with no word between them are refused, as in `turn cork colonel`. Only a swap of two
   one-word names, such as `swap ring cork`, needs none.
+- A title counts only just before its owner's name, so `Miss Beatrice` is understood, and `Miss` and
+  `Colonel Thrale` aren't. `Colonel` and `Aunt` are names by themselves. Words that each name the same
+  person can go together, as in `chef Gaspard`.
+- `Lark` and `Miss Lark` are refused as fitting two people, even where only one could be the target.
 - A thing can be turned toward a place if just one of its targets is there. Otherwise the turn is
   refused, with a list of its targets.
 - Where the waiter stands has no effect on the evening.

@@ -35,6 +35,9 @@ Type one command on each line. For a first evening, try:
 | `spoil 11` | Says the same, and gives the first step of a shortest route |
 | `hint`, `help`, `quit` | The fifth hint gives a solution away |
 
+People answer to the names that examining them gives, with or without the title, or by the surname
+alone: `Mrs. Thrale`, `Mrs Thrale` or `Thrale`. There are two Miss Larks, so say which.
+
 Empty hands catch things. Someone with full hands is hit, and throws what they were holding, but
 nobody throws twice. The rest is there to be examined.
 
@@ -130,8 +133,9 @@ The tests play all 77,131 arrangements within the limit, count them a second way
 - each ending speaks of something that its story told;
 - every ending can be reached, and there are perfect evenings, which take all three adjustments.
 
-Every pair of the game's names is tried in each command that takes a name. Particular catches and
-spills, the stars, the pad, the rest of reading commands and printing have example tests.
+Every pair of the game's names, including those that examining people gives, is tried in each command
+that takes a name. Particular catches and spills, the stars, the pad, the rest of reading commands and
+printing have example tests.
 
 Every arrangement is written as a diary's entry and read back. The real `main` saves on a simulated
 disk, through kills, power cuts and failed writes, and beside a second game. Routes to the four rarest

@@ -30,8 +30,14 @@ pub type Command =
   | help
   | quit
 
-// `usage` holds an example of how the verb is used.
-pub type Confusion = blank | unknown_verb | unknown_noun | unknown_ending | usage(Text)
+// `usage` holds an example of how the verb is used, and `ambiguous` holds whoever a name fits.
+pub type Confusion =
+  | blank
+  | unknown_verb
+  | unknown_noun
+  | unknown_ending
+  | usage(Text)
+  | ambiguous(List<Figure>)
 
 const punctuation = ascii_set(".,!;")
 
@@ -47,14 +53,14 @@ table noun_for(word: Str) -> Noun? {
   "tray"                                       => :prop(:tray)
   "air" or "midair"                            => :figure(:midair)
   "bottle" or "champagne"                      => :figure(:bottle)
-  "edwin" or "suitor"                          => :figure(:edwin)
+  "edwin" or "suitor" or "pell"                => :figure(:edwin)
   "beatrice"                                   => :figure(:beatrice)
   "aunt" or "augusta"                          => :figure(:aunt)
-  "colonel" or "colonel's" or "chair"          => :figure(:colonel)
-  "critic"                                     => :figure(:critic)
-  "violinist" or "musician"                    => :figure(:violinist)
-  "chef" or "cook"                             => :figure(:chef)
-  "head" or "waiter" or "headwaiter"           => :figure(:head_waiter)
+  "colonel" or "colonel's" or "chair" or "bagshot" => :figure(:colonel)
+  "critic" or "thrale"                         => :figure(:critic)
+  "violinist" or "musician" or "bellini"       => :figure(:violinist)
+  "chef" or "cook" or "gaspard"                => :figure(:chef)
+  "head" or "waiter" or "headwaiter" or "sprague" => :figure(:head_waiter)
   "dog" or "pekingese" or "peke" or "bismarck" => :figure(:dog)
   "trolley" or "cake"                          => :figure(:trolley)
   "aquarium" or "tank"                         => :figure(:tank)
@@ -84,10 +90,26 @@ fn is_filler(word: Str) -> Bool { word is "the" | "a" | "table" | "dinner" | "pl
 
 // The names whose words, one by one, would mean different things.
 table compound_for(name: Str) -> Noun? {
-  "air above aisle" => :figure(:midair)
-  "lobster tank"    => :figure(:tank)
-  "champagne cork"  => :prop(:cork)
-  else              => none
+  "air above aisle"                     => :figure(:midair)
+  "lobster tank"                        => :figure(:tank)
+  "champagne cork"                      => :prop(:cork)
+  "beatrice lark"                       => :figure(:beatrice)
+  "augusta lark" or "aunt augusta lark" => :figure(:aunt)
+  else                                  => none
+}
+
+// The titles that name nobody by themselves.
+table title_before(name: Str) -> Str? {
+  "beatrice" or "augusta" or "lark" => "miss"
+  "thrale"                          => "mrs"
+  "bellini"                         => "signor"
+  "gaspard"                         => "monsieur"
+  "sprague"                         => "mr"
+  else                              => none
+}
+
+fn without_title(words: [Text]) -> [Text] {
+  if words is [title, name, ..] and title_before(name) == title { words[1..] } else { words }
 }
 
 // The one thing that these words name. In "lamb chop", both mean the same thing.
@@ -97,9 +119,14 @@ fn named_by(words: [Text]) -> Noun? {
   if words.all(word => noun_for(word) == first) { first } else { none }
 }
 
-fn parse_noun(words: [Text], example: Str) -> Noun {
+fn parse_noun(typed: [Text], example: Str) -> Noun {
+  words = without_title(typed)
   if named_by(words) is some(noun) { return noun }
-  if words.first() is some(word) and noun_for(word) is none { fail Confusion.unknown_noun }
+  if words is ["lark"] { fail Confusion.ambiguous([:beatrice, :aunt]) }
+  if words.first() is some(word) and word != "lark" and noun_for(word) is none {
+    fail Confusion.unknown_noun
+  }
+
   fail Confusion.usage(example)
 }
 
@@ -137,7 +164,8 @@ fn parse_swap(words: [Text]) -> Command {
     return :swap(parse_noun(words[..at], example), parse_noun(words[at + 1..], example))
   }
 
-  if words.size != 2 or named_by(words) is not none { fail Confusion.usage(example) }
+  is_one_name = named_by(words) is not none or without_title(words) != words
+  if words.size != 2 or is_one_name { fail Confusion.usage(example) }
   :swap(parse_noun(words[..1], example), parse_noun(words[1..], example))
 }
 
@@ -191,6 +219,8 @@ pub fn parse(line: Str) -> Command {
     _ if rest.is_empty() and direction_for(verb) is some(direction) => :step(direction)
 
     // A name by itself is examined.
-    else => :examine(parse_noun(words, "") catch _ { fail Confusion.unknown_verb })
+    else => :examine(parse_noun(words, "") catch confusion {
+      fail if confusion is :ambiguous(_) { confusion } else { Confusion.unknown_verb }
+    })
   }
 }

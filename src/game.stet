@@ -126,6 +126,10 @@ fn Game.movable(self, noun: Noun) -> Figure {
   figure
 }
 
+fn could_mean(figures: [Figure]) -> Text {
+  "That could mean {listed(figures.map(figure => figure.title), "or")}. Be more particular."
+}
+
 fn out_of_reach(arrangement: Arrangement, figure: Figure) -> Objection {
   choices = scenery.other_aims(arrangement, figure)
   Objection { message: "That would be more than a small turn. You could try {choices}." }
@@ -332,6 +336,7 @@ fn explain(confusion: Confusion) -> Text {
     :unknown_noun => "You don't see that here. LOOK or MAP will show you what matters."
     :unknown_ending => "Give an ending's number, from 1 to {Ending.all.size}."
     :usage(example) => "Try it like this: {example}."
+    :ambiguous(figures) => could_mean(figures)
   }
 }
 
