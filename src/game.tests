@@ -340,3 +340,15 @@ test "a name that fits both Miss Larks is refused, and changes nothing" {
   expect game.respond(line) == "That could mean Beatrice or Aunt Augusta. Be more particular."
   expect game == Game()
 }
+
+test "a fourth adjustment is told to forget while the kept room has three, and only then" {
+  lead = "Three adjustments are all that you dare. UNDO the last, put one back by hand, or"
+  var game = after(["nudge dog", "nudge cork", "keep", "nudge chef"])
+  expect game.respond("nudge aunt") == "{lead} RESET."
+  _ = game.respond("keep")
+  expect game.respond("nudge aunt") == "{lead} FORGET and then RESET."
+  for line in ["undo", "nudge critic"] { _ = game.respond(line) }
+  expect game.respond("nudge aunt") == "{lead} FORGET and then RESET."
+  _ = game.respond("forget")
+  expect game.respond("nudge aunt") == "{lead} RESET."
+}
