@@ -352,3 +352,18 @@ test "a fourth adjustment is told to forget while the kept room has three, and o
   _ = game.respond("forget")
   expect game.respond("nudge aunt") == "{lead} RESET."
 }
+
+test "whatever is kept, doing as a fourth adjustment is advised makes room, and forgets only if it must" {
+  set_time_limit(120s)
+  full = arranged([:nudge(:dog, :forward), :nudge(:bottle, :forward), :nudge(:chef, :forward)])
+  for kept in [none] + every_arrangement(3).map(room => some(room)) {
+    var game = Game { ..Game(), arrangement: full, kept }
+    var only_reset = copy game
+    _ = only_reset.respond("reset")
+
+    advice = game.respond("turn aunt").cut_text("by hand, or ").1 else panic("it wasn't refused")
+    for line in advice.split_text(" and then ") { _ = game.respond(line) }
+    expect game.respond("turn aunt").ends_with("adjustments used.)")
+    expect (game.kept != kept) == (only_reset.arrangement.changes().size == 3)
+  }
+}
