@@ -7,6 +7,8 @@
 - Is Ctrl-C, or a hang-up, a way of leaving (rule 12)? For now a signal ends the game at once, with no
   last try at saving, and so does a reply to a closed pipe before `quit`. The warning at the failed
   `resume` is then all that's said.
+- Should a fourth adjustment always be advised to UNDO? Just after a `recall` or a `reset` from one
+  full room to another, a single `undo` frees nothing. For now the words are the same then.
 
 ## Rules that must always hold
 1. Nothing moves while time is stopped unless I move it, and then only what I named moves.
@@ -36,7 +38,8 @@
 - `again` resets the room, like `restart` and `rewind`, and `undo` takes it back.
 - While a room is kept, `reset` and its other words go back to it, and say "as you kept it" even if
   it's the room as it was found. That's one change for `undo`, or none if the room is already so.
-- Kept adjustments can be changed or undone, and count toward the three.
+- Kept adjustments can be changed or undone, and count toward the three. A fourth adjustment is advised
+  to `forget` before `reset` while the kept room itself has three, and only then.
 - `keep` and `forget` are whole commands. They don't move the waiter or touch the diary, and `undo`
   doesn't take them back. Every run starts with nothing kept.
 - Each thing can be turned toward only three to five targets, which examining it lists.

@@ -193,11 +193,21 @@ fn Game.swappable(self, noun: Noun) -> Prop {
   fail Objection { message: "You can only swap what you can carry: {choices}." }
 }
 
-table objection_to(refusal: Refusal) -> Str {
-  :immovable    => "It's much too heavy to move."
-  :out_of_reach => "That would be more than a small turn."
-  :not_moving   => "That isn't going anywhere yet, so there's nothing to hold back."
-  :too_many     => "Three adjustments are all that you dare. UNDO the last, put one back by hand, or RESET."
+fn objection_to(refusal: Refusal, reset_to: Arrangement) -> Text {
+  match refusal {
+    :immovable => "It's much too heavy to move."
+    :out_of_reach => "That would be more than a small turn."
+    :not_moving => "That isn't going anywhere yet, so there's nothing to hold back."
+    :too_many => {
+      way_out = if reset_to.changes().size < max_adjustments {
+        "RESET"
+      } else {
+        "FORGET and then RESET"
+      }
+
+      "Three adjustments are all that you dare. UNDO the last, put one back by hand, or {way_out}."
+    }
+  }
 }
 
 fn Game.rearrange(edit self, next: Arrangement) {
@@ -223,7 +233,7 @@ fn Game.adjust(edit self, adjustment: Adjustment) -> Text {
   }
 
   next = @arrangement.adjusted(adjustment) catch refusal {
-    fail Objection { message: objection_to(refusal) }
+    fail Objection { message: objection_to(refusal, @reset_to()) }
   }
 
   if next == @arrangement { fail Objection { message: "That's how it is already." } }
