@@ -367,3 +367,15 @@ test "whatever is kept, doing as a fourth adjustment is advised makes room, and 
     expect (game.kept != kept) == (only_reset.arrangement.changes().size == 3)
   }
 }
+
+test "a turn toward a place with two of its targets names both, and changes nothing" {
+  (line, both) = each(
+    ("turn tureen toward table two", "Aunt Augusta or the Pekingese"),
+    ("turn cork toward the bandstand", "the violinist or the dinner gong"),
+    ("turn lobster toward table nine", "Edwin or Beatrice"),
+    ("turn chef toward the alcove", "the cake trolley or the aquarium"),
+  )
+  var game = Game()
+  expect game.respond(line) == "That could mean {both}. Be more particular."
+  expect game == Game()
+}
