@@ -379,3 +379,30 @@ test "a turn toward a place with two of its targets names both, and changes noth
   expect game.respond(line) == "That could mean {both}. Be more particular."
   expect game == Game()
 }
+
+test "a turn toward a place is answered by what the turns toward each one there would do" {
+  for figure in Figure.all {
+    for facing in figure.aims() {
+      start = Game { ..Game(), arrangement: arranged([:turn(figure, facing)]) }
+      for place in Place.all {
+        var replies = List<(Text, Text)>()
+        for target in place.figures() {
+          var game = copy start
+          reply = game.respond("turn {figure.title} toward {target.title}")
+          if not reply.contains("more than a small turn") { replies.push((target.title, reply)) }
+        }
+
+        var game = copy start
+        reply = game.respond("turn {figure.title} toward {place.title}")
+        match replies {
+          [] => expect reply.starts_with("That would be more than a small turn. You could try ")
+          [(_, only)] => expect reply == only
+          else => expect reply
+            == "That could mean {replies.map(each => each.0).join(" or ")}. Be more particular."
+        }
+
+        if replies.size != 1 { expect game == start }
+      }
+    }
+  }
+}
