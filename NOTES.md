@@ -69,8 +69,9 @@
   `Colonel Thrale` aren't. `Colonel` and `Aunt` are names by themselves. Words that each name the same
   person can go together, as in `chef Gaspard`.
 - `Lark` and `Miss Lark` are refused as fitting two people, even where only one could be the target.
-- A thing can be turned toward a place if just one of its targets is there. Otherwise the turn is
-  refused, with a list of its targets.
+- A thing can be turned toward a place if just one of its targets is there. If two are, the turn is
+  refused and names both in the cast's order, even if it already faces one. If none is, it's refused
+  with a list of its targets.
 - Where the waiter stands has no effect on the evening.
 - The aftermath may run a little past one second.
 - Replies are wrapped at 78 columns, and a list's entries keep their indent.

@@ -126,8 +126,10 @@ fn Game.movable(self, noun: Noun) -> Figure {
   figure
 }
 
+// They're named in the cast's order.
 fn could_mean(figures: [Figure]) -> Text {
-  "That could mean {listed(figures.map(figure => figure.title), "or")}. Be more particular."
+  titles: List<Text> = Figure.all.filter(figure => figures.has(figure)).map(figure => figure.title)
+  "That could mean {listed(titles, "or")}. Be more particular."
 }
 
 fn out_of_reach(arrangement: Arrangement, figure: Figure) -> Objection {
@@ -153,8 +155,9 @@ fn Game.plan_turn(self, noun: Noun, toward: Noun?) -> Adjustment {
       aims[(at + 1) % aims.size]
     }
     some(:place(place)) => {
-      [only] =
-        aims.filter(aim => place_of(aim) == place) else fail out_of_reach(@arrangement, figure)
+      there = aims.filter(aim => place_of(aim) == place)
+      if there.size > 1 { fail Objection { message: could_mean(there) } }
+      [only] = there else fail out_of_reach(@arrangement, figure)
       only
     }
     some(named) => @figure_for(named) else fail out_of_reach(@arrangement, figure)

@@ -73,7 +73,8 @@ test "what can't be done is explained, and changes nothing" {
     ("turn gong", "too heavy"),
     ("nudge me", "not a small adjustment"),
     ("turn edwin toward dog", "You could try Aunt Augusta or the critic."),
-    ("turn cork toward bandstand", "You could try"),
+    ("turn cork toward bandstand", "That could mean the violinist or the dinner gong."),
+    ("turn tureen toward the bar", "You could try the critic, Aunt Augusta or the Pekingese."),
     ("turn tureen toward beatrice", "already"),
     ("swap ring with ring", "already"),
     ("swap dog with ring", "what you can carry"),
