@@ -117,6 +117,34 @@ test "a save that fails is reported, and tried again at the next resume" with sc
   })
 }
 
+// A good diary with one entry, padded to this size.
+fn padded_diary(size: Size) -> Text { `{"table_nine_diary":[[]]}`.pad_end(size) }
+
+test "a file of 1,000,000 bytes opens, and a larger one is named and left alone" with scenarios {
+  with_game(() => {
+    write_file("evenings", padded_diary(1_000_000))
+    _ = replies([dunk], "--diary evenings")
+    expect diary_lists("You've seen 2 of 16 endings")
+
+    write_file("evenings", padded_diary(1_000_001))
+    refused = run_command("--diary evenings", input: dunk)
+    expect refused.exit_code == 1 and refused.stdout == ""
+    expect refused.stderr.contains("evenings") and read_file("evenings") == padded_diary(1_000_001)
+  })
+}
+
+test "a file that has grown past 1,000,000 bytes makes a save fail" with scenarios {
+  with_game(() => {
+    process = start_command("--diary evenings")
+    type_in(process, "look\n")
+    write_file("evenings", padded_diary(1_000_001))
+    type_in(process, "{dunk}quit\n")
+    expect process.wait_for_exit(1s) == 0 and read_file("evenings") == padded_diary(1_000_001)
+    expect process.stderr().contains("the next RESUME will try again: \"evenings\"")
+    expect process.stderr().contains("{lost_warning}\"evenings\"")
+  })
+}
+
 test "leaving saves an entry whose folder was missing at the resume" with scenarios {
   with_game(() => {
     process = start_command("--diary late/x")
