@@ -9,6 +9,11 @@ import ./game { Game }
 const line_width = 78
 const lost_warning = "table-nine: the diary still wasn't saved, so its newest entries are lost: "
 
+// No file is read whole without a limit of 1,000,000 bytes. `read_line` is for the commands.
+claim before io.read(_, max_bytes) { max_bytes <= 1_000_000 }
+claim before io.update(_, max_bytes) { max_bytes <= 1_000_000 }
+claim never uses files except [io.read, io.update, io.Reader.read_line]
+
 // A farce in one frozen second. Type `help` once it has started.
 data Options {
   diary: cli.File?,  // keep the diary of endings in this file between runs
