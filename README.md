@@ -63,14 +63,16 @@ diary is kept, so every run opens with the room as it was found.
 - An entry is saved at the `resume` that makes it, and an interrupted save never spoils earlier ones.
 - A file that can't be read, isn't a diary or holds an arrangement that the game wouldn't allow is
   left untouched. The game names it on standard error, and exits with 1.
+- So is a file of more than 1,000,000 bytes, even an endless one, which the game doesn't read to its
+  end. Finding one when saving is a failed save.
 - If saving fails, the game says so on standard error, plays on, and tries again at the next `resume`.
 - If anything is unsaved at `quit` or the end of the input, the game tries once more. If that fails too,
   it says on standard error that the newest entries are lost, and still exits with 0. With nothing
   unsaved, leaving doesn't touch the file.
 
 ## What's proved
-The proofs are about the room, the diary and the events of an evening. These are only tested, for
-every rule below:
+The proofs are about the room, the diary, its file and the events of an evening. These are only tested,
+for every rule below:
 - that the game doesn't crash;
 - reading your words as a command;
 - putting the answer into words, including the story and the times and counts that you're told;
@@ -102,6 +104,8 @@ The rules:
 - **Leaving loses nothing in silence.** With `--diary`, when the game stops, its diary is one that it
   loaded or saved without a failure, or it has written the warning that entries are lost. That doesn't
   cover being ended by a signal or a closed pipe. That it only warns after a last try is only tested.
+- **The diary's file is read with a limit.** Loading and saving both ask for at most 1,000,000 bytes.
+  That a larger file is refused and left untouched, and that one of just that size opens, is only tested.
 - **A clue is exact, and a spoiler keeps its word.** No route to the ending has fewer steps than the
   one that's found, whether or not a room is kept. The game accepts its first step, and the ending is
   then just one step nearer, until the room gives it. `undo`, `recall` and `forget` aren't steps, so

@@ -5,6 +5,8 @@ import json { Json }
 import ./arrangement { Adjustment, Arrangement }
 import ./diary { Diary }
 
+const max_file_bytes = 1_000_000
+
 // The field's name is what tells a diary from other JSON.
 data SavedDiary { table_nine_diary: List<List<Adjustment>> }
 
@@ -47,12 +49,16 @@ fn diary_in(path: Path, contents: [u8]) -> Diary {
 }
 
 pub fn load(path: Path) -> Diary {
-  diary_in(path, io.read(path) catch io.Error { reason: :missing, .. } { return Diary() })
+  contents = io.read(path, max_file_bytes) catch io.Error { reason: :missing, .. } {
+    return Diary()
+  }
+
+  diary_in(path, contents)
 }
 
 // This adds to what the file holds now, since another game may have saved to it meanwhile.
 pub fn save(path: Path, diary: Diary) {
-  io.update(path, contents => {
+  io.update(path, max_file_bytes, contents => {
     var merged = diary_in(path, contents else [])
     merged.merge(diary)
     encode(merged).into_bytes()

@@ -29,6 +29,24 @@ echo resume | "$PROGRAM" --diary shopping.txt > out 2> errors || status=$?
 [ "$(cat shopping.txt)" = lemons ]
 grep -q shopping.txt errors
 
+# A huge file and an endless one are refused, long before either could be read.
+truncate -s 3G huge
+for file in huge /dev/zero; do
+  status=0
+  echo resume | timeout 1 "$PROGRAM" --diary "$file" > out 2> errors || status=$?
+  [ "$status" = 1 ]
+  [ ! -s out ]
+  grep -q "$file" errors
+done
+[ "$(wc -c < huge)" -eq 3221225472 ]
+rm huge
+
+# The largest file that's allowed still opens, with as many entries as it can hold.
+{ printf '{"table_nine_diary":['; yes '[],' | head -n 333325 | tr -d '\n'; printf '[]]}'; } > largest
+[ "$(wc -c < largest)" -eq 1000000 ]
+echo endings | "$PROGRAM" --diary largest > out
+expect_text '15. The Full Catastrophe (0 of 5 stars)'
+
 # The rarest ending, from far away, has the search play nearly every arrangement.
 printf '%s\n' 'turn chef' 'pull dog' 'spoil 2' | timeout 1 "$PROGRAM" > out
 expect_text 'is 4 steps away. Try: reset'
