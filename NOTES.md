@@ -1,9 +1,6 @@
 # Notes
 
 ## Open questions about the spec
-- Should `spoil` ever advise `forget`? From a kept room, `forget` and then `reset` can take less typing
-  than putting its adjustments back by hand. For now `forget` isn't a step, as `undo` and `recall`
-  aren't, so following a spoiler never costs you the room that you kept.
 - Is Ctrl-C, or a hang-up, a way of leaving (rule 12)? For now a signal ends the game at once, with no
   last try at saving, and so does a reply to a closed pipe before `quit`. The warning at the failed
   `resume` is then all that's said.
@@ -45,8 +42,10 @@
 - Each thing can be turned toward only three to five targets, which examining it lists.
 - A nudge halves a moving thing's time, or adds half. Opposite nudges cancel, and two the same way
   are refused.
-- Of two things that arrive together, the one that set off first is first. After that, the order is
-  that of the cast's table.
+- Of two things that arrive together, the one that set off first is first. Of two things thrown in the
+  same instant, the one whose throw is told first set off first. Those that are already moving when
+  time resumes go by the cast's table.
+- To swap a person is to swap what they have.
 - Each person throws or bats at most once, and one who was nudged into letting go has had their
   throw. A nudge only hurries or delays Edwin. The Colonel never throws. The gong and the violin
   both say so when they're examined.
@@ -83,6 +82,7 @@
   a room is kept, `clue` and `spoil` count `reset` as a step to that room. `spoil` advises `reset`
   only when nothing else is as short, and the same room, with the same one kept, always gets the
   same advice.
+- `spoil` never advises `forget`, so following a spoiler never costs you the room that you kept.
 - `recall`, `clue` and `spoil` don't move the waiter or count as examining. A clue or a spoiler takes
   under a second.
 - An ending's number is in digits. It may have "please" or closing punctuation with it, as any

@@ -81,9 +81,9 @@ for every rule below:
 The rules:
 - **Only what you name moves.** A turn, nudge or swap either changes nothing, or moves what it names
   as asked and nothing else. To turn or nudge a thing that someone has is to turn or nudge that
-  person. `undo` takes back the last change that hasn't been undone. `reset` restores the room as it
-  was kept, or else as it was found. `recall` sets it to the diary's entry. No other command changes
-  the room, and nor does a line that isn't understood.
+  person, and to swap a person is to swap what they have. `undo` takes back the last change that hasn't
+  been undone. `reset` restores the room as it was kept, or else as it was found. `recall` sets it to
+  the diary's entry. No other command changes the room, and nor does a line that isn't understood.
 - **A kept room stays kept.** After `keep`, `reset` gives exactly that room, whatever you've done
   since, until you keep another or forget it. A new game has nothing kept. `keep` and `forget` change
   nothing else: not the room, where you stand, what `undo` takes back or the diary.

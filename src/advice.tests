@@ -72,6 +72,7 @@ test "typing what the spoilers say counts down to the ending" (
   for left in reverse 1..=told {
     (promise, some(command)) = game.respond(ask).cut_text("\nTry: ") else panic("no step is given")
     expect promise.contains(" is {left} step")
+    expect command != "forget"
     expect game.respond(command).ends_with("adjustments used.)")
   }
 

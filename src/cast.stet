@@ -5,7 +5,7 @@ pub type Tick = Int
 
 // Whatever can hold something, be aimed or be hit. `midair` and `bottle` are the two spots where
 // something is already flying. When two things arrive together, the one that set off first is
-// first, and after that the one that's higher in this table.
+// first. Of two that are already moving when time resumes, that's the one higher in this table.
 pub table Figure | title: Str                | is_person: Bool {
   midair         | "the air above the aisle" | false
   bottle         | "the champagne bottle"    | false

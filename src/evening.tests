@@ -26,6 +26,19 @@ test "of two things that arrive together, the one that set off first is first" {
     == [:aunt, :chef]
 }
 
+test "of two things thrown in the same instant, the one whose throw is told first is first" {
+  beats = play(arranged([
+    :turn(:beatrice, :edwin),
+    :nudge(:chef, :forward),
+    :nudge(:head_waiter, :forward),
+  ])).beats
+  throws = beats
+    .flat_map(beat => launched_flights(beat.incidents))
+    .filter(flight => flight.target == :edwin)
+  expect throws.map(flight => (flight.source, flight.due)) == [(:aunt, 40), (:beatrice, 40)]
+  expect beats.map(beat => beat.flight).filter(flight => throws.has(flight)) == throws
+}
+
 test "in every evening, each thing is in just one place, and ends where it was last seen" {
   set_time_limit(120s)
   for arrangement in every_arrangement(3) {

@@ -407,3 +407,7 @@ test "a turn toward a place is answered by what the turns toward each one there 
     }
   }
 }
+
+test "to swap a person is to swap what they have" {
+  expect changes_after(["swap chef with critic"]) == [:swap(:chop, :crepe)]
+}
