@@ -25,6 +25,7 @@
     or forget it.
 12. When I leave, every entry is saved, or I'm told that some are lost.
 13. Everyone answers to the name that examining them gives.
+14. Every arrangement keeps its ending, stars and casualties.
 
 ## Other rules that a player would notice
 - "A few" adjustments is three. They're counted by how the room differs from how it was found, so

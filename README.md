@@ -135,6 +135,7 @@ The tests play all 77,131 arrangements within the limit, count them a second way
 - the story remembers who has been asked and who has said yes, agrees with the score about it, and
   brings the dog or the trolley back before it's met again;
 - each ending speaks of something that its story told;
+- each arrangement has the ending, stars and casualties that are on record for it;
 - every ending can be reached, and there are perfect evenings, which take all three adjustments.
 
 Every pair of the game's names, including those that examining people gives, is tried in each command
@@ -142,9 +143,10 @@ that takes a name. Particular catches and spills, the stars, the pad, the rest o
 printing have example tests.
 
 Every arrangement is written as a diary's entry and read back. The real `main` saves on a simulated
-disk, through kills, power cuts and failed writes, and beside a second game. Routes to the four rarest
-endings are compared with a plain model, and spoilers are typed back into the game until it gets there,
-both with and without a kept room.
+disk, through kills, power cuts and failed writes, on leaving, and beside a second game. Routes to the
+four rarest endings are compared with a plain model, and spoilers are typed back into the game until it
+gets there, both with and without a kept room. The reset that a fourth adjustment is advised is tried
+for every room that can be kept.
 
 ## The code
 In src/, `cast` and `arrangement` are the frozen room, and `flight` works out the headings. `room`
