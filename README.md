@@ -63,8 +63,8 @@ diary is kept, so every run opens with the room as it was found.
 - An entry is saved at the `resume` that makes it, and an interrupted save never spoils earlier ones.
 - A file that can't be read, isn't a diary or holds an arrangement that the game wouldn't allow is
   left untouched. The game names it on standard error, and exits with 1.
-- So is a file of more than 1,000,000 bytes, even an endless one, which the game doesn't read to its
-  end. Finding one when saving is a failed save.
+- A file of more than 1,000,000 bytes, even an endless one, is refused in the same way, without being
+  read to its end. Finding one when saving is a failed save.
 - If saving fails, the game says so on standard error, plays on, and tries again at the next `resume`.
 - If anything is unsaved at `quit` or the end of the input, the game tries once more. If that fails too,
   it says on standard error that the newest entries are lost, and still exits with 0. With nothing
