@@ -1,12 +1,10 @@
 // These tests run the real main on a simulated machine.
-import tasks
 import unix { Stderr }
 import server/scenarios {
-  HostProcess, becomes_true, check_concurrent, power_loss, read_file, remove_file, run_command,
-  start_command, write_file,
+  becomes_true, check_concurrent, power_loss, read_file, remove_file, run_command, start_command,
+  write_file,
 }
-
-fn with_game(scene: fn()) { scenarios.run(main, autostart: false, scene) }
+import ./transcript { check_run, check_transcript, type_in, with_game }
 
 test "it answers each line, and stops at quit or at the end of the input" with scenarios {
   with_game(() => {
@@ -85,11 +83,6 @@ test "a file that isn't a good diary is named and left alone" with scenarios {
   })
 }
 
-fn type_in(process: HostProcess, lines: Str) {
-  process.type_text(lines)
-  expect tasks.sleep(1s) == :woke
-}
-
 test "closing the terminal loses nothing" with scenarios {
   with_game(() => {
     process = start_command("--diary evenings", has_terminal: true)
@@ -123,7 +116,8 @@ fn padded_diary(size: Size) -> Text { `{"table_nine_diary":[[]]}`.pad_end(size) 
 test "a file of 1,000,000 bytes opens, and a larger one is named and left alone" with scenarios {
   with_game(() => {
     write_file("evenings", padded_diary(1_000_000))
-    _ = replies([dunk], "--diary evenings")
+    opened = run_command("--diary evenings", input: dunk)
+    expect opened.exit_code == 0 and opened.stderr == ""
     expect diary_lists("You've seen 2 of 16 endings")
 
     write_file("evenings", padded_diary(1_000_001))
@@ -283,606 +277,561 @@ test "an interrupted save never spoils earlier entries" with scenarios {
   })
 }
 
-// The paragraphs that answer these lines. Of a reply to `resume`, this keeps the ending and the
-// stars, since other tests have its words.
-fn replies(lines: [Str], arguments: Str = "") -> Text {
-  run = run_command(arguments, input: lines.join("\n"))
-  expect run.exit_code == 0 and run.stderr == ""
-  after_opening = run.stdout.cut_text("west to the kitchen door.\n\n").1 else panic("no opening")
-  var kept = List<Str>()
-  for paragraph in after_opening.trim_end().split_text("\n\n") {
-    if paragraph.starts_with("Time resumes") or paragraph.starts_with("You shut your eyes") {
-      continue
-    }
-
-    is_verdict = paragraph.starts_with("~") or paragraph.contains(" of 5 stars\n")
-    kept.push(if is_verdict { paragraph.cut('\n').0 } else { paragraph })
-  }
-
-  kept.join("\n")
-}
-
 test "the endings are listed with their stars" with scenarios {
-  with_game(() => {
-    lines: List<Str> = [
-      "endings",
-      "resume",
-      "turn the Colonel toward the aquarium",
-      "resume",
-      "endings",
-    ]
-    expect replies(lines) == """
-      The evening hasn't ended yet. RESUME when you dare.
-      ~ The Full Catastrophe ~
-      0 of 5 stars
-      (You thread your way to table six.)
-      You apply two fingers, as if straightening a fork. The Colonel is falling
-      toward the aquarium, and will get there in 0.38 seconds.
-      (1 of 3 adjustments used.)
-      ~ Naval Manoeuvres ~
-      1 of 5 stars
-      Your best is 1 of 5 stars. You've seen 2 of 16 endings:
-        1. Nothing Whatever Happened (not seen)
-        2. An Embarrassment of Fiancées (not seen)
-        3. The Wrong Miss Lark (not seen)
-        4. A Favourable Notice (not seen)
-        5. It's the Thought That Counts (not seen)
-        6. A Three-Day Wait (not seen)
-        7. Caught Behind (not seen)
-        8. Soup to the Rescue (not seen)
-        9. Gâteau Accident (not seen)
-        10. The Flying Circus (not seen)
-        11. Naval Manoeuvres (1 of 5 stars)
-        12. The Lobster's Night Off (not seen)
-        13. Not Now, Edwin (not seen)
-        14. Yes, on the Whole (not seen)
-        15. The Full Catastrophe (0 of 5 stars)
-        16. Least Said, Soonest Mended (not seen)
-      """
-  })
+  check_transcript("""
+    > endings
+    The evening hasn't ended yet. RESUME when you dare.
+    > resume
+    ~ The Full Catastrophe ~
+    0 of 5 stars
+    > turn the Colonel toward the aquarium
+    (You thread your way to table six.)
+    You apply two fingers, as if straightening a fork. The Colonel is falling
+    toward the aquarium, and will get there in 0.38 seconds.
+    (1 of 3 adjustments used.)
+    > resume
+    ~ Naval Manoeuvres ~
+    1 of 5 stars
+    > endings
+    Your best is 1 of 5 stars. You've seen 2 of 16 endings:
+      1. Nothing Whatever Happened (not seen)
+      2. An Embarrassment of Fiancées (not seen)
+      3. The Wrong Miss Lark (not seen)
+      4. A Favourable Notice (not seen)
+      5. It's the Thought That Counts (not seen)
+      6. A Three-Day Wait (not seen)
+      7. Caught Behind (not seen)
+      8. Soup to the Rescue (not seen)
+      9. Gâteau Accident (not seen)
+      10. The Flying Circus (not seen)
+      11. Naval Manoeuvres (1 of 5 stars)
+      12. The Lobster's Night Off (not seen)
+      13. Not Now, Edwin (not seen)
+      14. Yes, on the Whole (not seen)
+      15. The Full Catastrophe (0 of 5 stars)
+      16. Least Said, Soonest Mended (not seen)
+    """)
 }
 
 test "clues and spoilers from the room as it was found" with scenarios {
-  with_game(() => {
-    lines: List<Str> = [
-      "clue 1",
-      "clue 15",
-      "spoil 15",
-      "spoil 11",
-      "turn the Colonel toward the aquarium",
-      "clue 11",
-      "spoil 9",
-      "hint",
-    ]
-    expect replies(lines) == """
-      "Nothing Whatever Happened" is 3 steps away.
-      The room is set for "The Full Catastrophe". RESUME when you dare.
-      The room is set for "The Full Catastrophe". RESUME when you dare.
-      "Naval Manoeuvres" is 1 step away.
-      Try: turn the Colonel toward the aquarium
-      (You thread your way to table six.)
-      You apply two fingers, as if straightening a fork. The Colonel is falling
-      toward the aquarium, and will get there in 0.38 seconds.
-      (1 of 3 adjustments used.)
-      The room is set for "Naval Manoeuvres". RESUME when you dare.
-      "Gâteau Accident" is 1 step away.
-      Try: turn the chef toward the cake trolley
-      Hint 1 of 5: Five things are already moving: the cork, the chair, the tureen,
-      the dog and the ring. Examine them all, and then read your PAD.
-      """
-  })
+  check_transcript("""
+    > clue 1
+    "Nothing Whatever Happened" is 3 steps away.
+    > clue 15
+    The room is set for "The Full Catastrophe". RESUME when you dare.
+    > spoil 15
+    The room is set for "The Full Catastrophe". RESUME when you dare.
+    > spoil 11
+    "Naval Manoeuvres" is 1 step away.
+    Try: turn the Colonel toward the aquarium
+    > turn the Colonel toward the aquarium
+    (You thread your way to table six.)
+    You apply two fingers, as if straightening a fork. The Colonel is falling
+    toward the aquarium, and will get there in 0.38 seconds.
+    (1 of 3 adjustments used.)
+    > clue 11
+    The room is set for "Naval Manoeuvres". RESUME when you dare.
+    > spoil 9
+    "Gâteau Accident" is 1 step away.
+    Try: turn the chef toward the cake trolley
+    > hint
+    Hint 1 of 5: Five things are already moving: the cork, the chair, the tureen,
+    the dog and the ring. Examine them all, and then read your PAD.
+    """)
 }
 
 test "spoilers from a room with no adjustment to spare" with scenarios {
-  with_game(() => {
-    lines: List<Str> = [
-      "turn the cork toward the Colonel",
-      "turn the tureen toward the critic",
-      "nudge the Pekingese back",
-      "spoil 2",
-      "spoil 1",
-      "nudge the Pekingese forward",
-      "clue 1",
-      "nudge the Pekingese forward",
-      "spoil 1",
-      "resume",
-    ]
-    expect replies(lines) == """
-      (You thread your way to the bar.)
-      You apply two fingers, as if straightening a fork. The cork is heading for the
-      Colonel, and will get there in 0.12 seconds.
-      (1 of 3 adjustments used.)
-      (You thread your way to the aisle.)
-      You apply two fingers, as if straightening a fork. The tureen is heading for
-      the critic, and will get there in 0.56 seconds.
-      (2 of 3 adjustments used.)
-      (You thread your way to table two.)
-      You give it the merest touch of the elbow. The Pekingese is leaping at the
-      critic, and will get there in 0.99 seconds.
-      (3 of 3 adjustments used.)
-      "An Embarrassment of Fiancées" is 4 steps away.
-      Try: reset
-      "Nothing Whatever Happened" is 2 steps away.
-      Try: nudge the Pekingese forward
-      You give it the merest touch of the elbow. The Pekingese is leaping at the
-      critic, and will get there in 0.66 seconds.
-      (2 of 3 adjustments used.)
-      "Nothing Whatever Happened" is 1 step away.
-      You give it the merest touch of the elbow. The Pekingese is leaping at the
-      critic, and will get there in 0.33 seconds.
-      (3 of 3 adjustments used.)
-      The room is set for "Nothing Whatever Happened". RESUME when you dare.
-      ~ Nothing Whatever Happened ~
-      5 of 5 stars
-      """
-  })
+  check_transcript("""
+    > turn the cork toward the Colonel
+    (You thread your way to the bar.)
+    You apply two fingers, as if straightening a fork. The cork is heading for the
+    Colonel, and will get there in 0.12 seconds.
+    (1 of 3 adjustments used.)
+    > turn the tureen toward the critic
+    (You thread your way to the aisle.)
+    You apply two fingers, as if straightening a fork. The tureen is heading for
+    the critic, and will get there in 0.56 seconds.
+    (2 of 3 adjustments used.)
+    > nudge the Pekingese back
+    (You thread your way to table two.)
+    You give it the merest touch of the elbow. The Pekingese is leaping at the
+    critic, and will get there in 0.99 seconds.
+    (3 of 3 adjustments used.)
+    > spoil 2
+    "An Embarrassment of Fiancées" is 4 steps away.
+    Try: reset
+    > spoil 1
+    "Nothing Whatever Happened" is 2 steps away.
+    Try: nudge the Pekingese forward
+    > nudge the Pekingese forward
+    You give it the merest touch of the elbow. The Pekingese is leaping at the
+    critic, and will get there in 0.66 seconds.
+    (2 of 3 adjustments used.)
+    > clue 1
+    "Nothing Whatever Happened" is 1 step away.
+    > nudge the Pekingese forward
+    You give it the merest touch of the elbow. The Pekingese is leaping at the
+    critic, and will get there in 0.33 seconds.
+    (3 of 3 adjustments used.)
+    > spoil 1
+    The room is set for "Nothing Whatever Happened". RESUME when you dare.
+    > resume
+    ~ Nothing Whatever Happened ~
+    5 of 5 stars
+    """)
 }
 
 test "an ending keeps its earliest best, and a recall is one change" with scenarios {
-  with_game(() => {
-    lines: List<Str> = [
-      "turn the Colonel toward the aquarium",
-      "resume",
-      "turn the violinist toward Beatrice",
-      "resume",
-      "turn the violinist toward the air above the aisle",
-      "resume",
-      "reset",
-      "recall 11",
-      "recall 11",
-      "resume",
-      "undo",
-      "clue 15",
-    ]
-    expect replies(lines) == """
-      (You thread your way to table six.)
-      You apply two fingers, as if straightening a fork. The Colonel is falling
-      toward the aquarium, and will get there in 0.38 seconds.
-      (1 of 3 adjustments used.)
-      ~ Naval Manoeuvres ~
-      1 of 5 stars
-      (You thread your way to the bandstand.)
-      You apply two fingers, as if straightening a fork. If the violinist is
-      startled before he has batted anything, he will throw the violin at Beatrice.
-      (2 of 3 adjustments used.)
-      ~ Naval Manoeuvres ~
-      3 of 5 stars
-      (You thread your way to the bandstand.)
-      You apply two fingers, as if straightening a fork. If the violinist is
-      startled before he has batted anything, he will throw the violin at the air
-      above the aisle.
-      (2 of 3 adjustments used.)
-      ~ Naval Manoeuvres ~
-      3 of 5 stars
-      Everything is back as you found it, heaven help you. (0 of 3 adjustments
-      used.)
-      You put everything as it was for "Naval Manoeuvres". (2 of 3 adjustments
-      used.)
-      You put everything as it was for "Naval Manoeuvres". (2 of 3 adjustments
-      used.)
-      ~ Naval Manoeuvres ~
-      3 of 5 stars
-      You think better of it. (0 of 3 adjustments used.)
-      The room is set for "The Full Catastrophe". RESUME when you dare.
-      """
-  })
+  check_transcript("""
+    > turn the Colonel toward the aquarium
+    (You thread your way to table six.)
+    You apply two fingers, as if straightening a fork. The Colonel is falling
+    toward the aquarium, and will get there in 0.38 seconds.
+    (1 of 3 adjustments used.)
+    > resume
+    ~ Naval Manoeuvres ~
+    1 of 5 stars
+    > turn the violinist toward Beatrice
+    (You thread your way to the bandstand.)
+    You apply two fingers, as if straightening a fork. If the violinist is
+    startled before he has batted anything, he will throw the violin at Beatrice.
+    (2 of 3 adjustments used.)
+    > resume
+    ~ Naval Manoeuvres ~
+    3 of 5 stars
+    > turn the violinist toward the air above the aisle
+    (You thread your way to the bandstand.)
+    You apply two fingers, as if straightening a fork. If the violinist is
+    startled before he has batted anything, he will throw the violin at the air
+    above the aisle.
+    (2 of 3 adjustments used.)
+    > resume
+    ~ Naval Manoeuvres ~
+    3 of 5 stars
+    > reset
+    Everything is back as you found it, heaven help you. (0 of 3 adjustments
+    used.)
+    > recall 11
+    You put everything as it was for "Naval Manoeuvres". (2 of 3 adjustments
+    used.)
+    > recall 11
+    You put everything as it was for "Naval Manoeuvres". (2 of 3 adjustments
+    used.)
+    > resume
+    ~ Naval Manoeuvres ~
+    3 of 5 stars
+    > undo
+    You think better of it. (0 of 3 adjustments used.)
+    > clue 15
+    The room is set for "The Full Catastrophe". RESUME when you dare.
+    """)
 }
 
 test "a recall, a clue or a spoiler needs an ending's number" with scenarios {
-  with_game(() => {
-    lines: List<Str> = [
-      "recall 11", "recall", "spoil", "clue", "clue 0", "spoil 17", "recall dog", "clue 1 2",
-      "undo", "pad",
-    ]
-    expect replies(lines) == """
-      You haven't seen that ending yet.
-      Give an ending's number, from 1 to 16.
-      Give an ending's number, from 1 to 16.
-      Give an ending's number, from 1 to 16.
-      Give an ending's number, from 1 to 16.
-      Give an ending's number, from 1 to 16.
-      Give an ending's number, from 1 to 16.
-      Give an ending's number, from 1 to 16.
-      There's nothing to take back.
-      Adjustments: none.
-      Moving: nothing that you've examined.
-      Still, for now: nothing that you've examined.
-      """
-  })
+  check_transcript("""
+    > recall 11
+    You haven't seen that ending yet.
+    > recall
+    Give an ending's number, from 1 to 16.
+    > spoil
+    Give an ending's number, from 1 to 16.
+    > clue
+    Give an ending's number, from 1 to 16.
+    > clue 0
+    Give an ending's number, from 1 to 16.
+    > spoil 17
+    Give an ending's number, from 1 to 16.
+    > recall dog
+    Give an ending's number, from 1 to 16.
+    > clue 1 2
+    Give an ending's number, from 1 to 16.
+    > undo
+    There's nothing to take back.
+    > pad
+    Adjustments: none.
+    Moving: nothing that you've examined.
+    Still, for now: nothing that you've examined.
+    """)
 }
 
 test "a second run opens as found, with the first run's diary" with scenarios {
   with_game(() => {
-    lines: List<Str> = [
-      "turn the Colonel toward the aquarium",
-      "swap the violin with the tray",
-      "resume",
-      "undo",
-      "resume",
-      "quit",
-    ]
-    expect replies(lines, "--diary evenings") == """
-      (You thread your way to table six.)
-      You apply two fingers, as if straightening a fork. The Colonel is falling
-      toward the aquarium, and will get there in 0.38 seconds.
-      (1 of 3 adjustments used.)
-      (You thread your way to the aisle.)
-      You exchange the violin and the tray. If the head waiter is startled before he
-      has batted anything, he will throw the violin at Beatrice. If the violinist is
-      startled while he still has the tray, he will throw it at the chef.
-      (2 of 3 adjustments used.)
-      ~ Naval Manoeuvres ~
-      1 of 5 stars
-      You think better of it. (1 of 3 adjustments used.)
-      ~ Naval Manoeuvres ~
-      1 of 5 stars
-      You hang your apron on the air, where it stays, and leave by the kitchen.
+    check_run(
+      "--diary evenings",
       """
+        > turn the Colonel toward the aquarium
+        (You thread your way to table six.)
+        You apply two fingers, as if straightening a fork. The Colonel is falling
+        toward the aquarium, and will get there in 0.38 seconds.
+        (1 of 3 adjustments used.)
+        > swap the violin with the tray
+        (You thread your way to the aisle.)
+        You exchange the violin and the tray. If the head waiter is startled before he
+        has batted anything, he will throw the violin at Beatrice. If the violinist is
+        startled while he still has the tray, he will throw it at the chef.
+        (2 of 3 adjustments used.)
+        > resume
+        ~ Naval Manoeuvres ~
+        1 of 5 stars
+        > undo
+        You think better of it. (1 of 3 adjustments used.)
+        > resume
+        ~ Naval Manoeuvres ~
+        1 of 5 stars
+        > quit
+        You hang your apron on the air, where it stays, and leave by the kitchen.
+        """,
+    )
 
-    later: List<Str> = ["pad", "endings", "recall 11", "resume"]
-    expect replies(later, "--diary evenings") == """
-      Adjustments: none.
-      Moving: nothing that you've examined.
-      Still, for now: nothing that you've examined.
-      Your best is 1 of 5 stars. You've seen 1 of 16 endings:
-        1. Nothing Whatever Happened (not seen)
-        2. An Embarrassment of Fiancées (not seen)
-        3. The Wrong Miss Lark (not seen)
-        4. A Favourable Notice (not seen)
-        5. It's the Thought That Counts (not seen)
-        6. A Three-Day Wait (not seen)
-        7. Caught Behind (not seen)
-        8. Soup to the Rescue (not seen)
-        9. Gâteau Accident (not seen)
-        10. The Flying Circus (not seen)
-        11. Naval Manoeuvres (1 of 5 stars)
-        12. The Lobster's Night Off (not seen)
-        13. Not Now, Edwin (not seen)
-        14. Yes, on the Whole (not seen)
-        15. The Full Catastrophe (not seen)
-        16. Least Said, Soonest Mended (not seen)
-      You put everything as it was for "Naval Manoeuvres". (1 of 3 adjustments
-      used.)
-      ~ Naval Manoeuvres ~
-      1 of 5 stars
+    check_run(
+      "--diary evenings",
       """
+        > pad
+        Adjustments: none.
+        Moving: nothing that you've examined.
+        Still, for now: nothing that you've examined.
+        > endings
+        Your best is 1 of 5 stars. You've seen 1 of 16 endings:
+          1. Nothing Whatever Happened (not seen)
+          2. An Embarrassment of Fiancées (not seen)
+          3. The Wrong Miss Lark (not seen)
+          4. A Favourable Notice (not seen)
+          5. It's the Thought That Counts (not seen)
+          6. A Three-Day Wait (not seen)
+          7. Caught Behind (not seen)
+          8. Soup to the Rescue (not seen)
+          9. Gâteau Accident (not seen)
+          10. The Flying Circus (not seen)
+          11. Naval Manoeuvres (1 of 5 stars)
+          12. The Lobster's Night Off (not seen)
+          13. Not Now, Edwin (not seen)
+          14. Yes, on the Whole (not seen)
+          15. The Full Catastrophe (not seen)
+          16. Least Said, Soonest Mended (not seen)
+        > recall 11
+        You put everything as it was for "Naval Manoeuvres". (1 of 3 adjustments
+        used.)
+        > resume
+        ~ Naval Manoeuvres ~
+        1 of 5 stars
+        """,
+    )
   })
 }
 
 test "reset goes back to a good start" with scenarios {
-  with_game(() => {
-    lines: List<Str> = [
-      "turn the cork toward the Colonel",
-      "keep",
-      "nudge the dog back",
-      "swap the ring with the lobster",
-      "reset",
-      "pad",
-      "resume",
-    ]
-    expect replies(lines) == """
-      (You thread your way to the bar.)
-      You apply two fingers, as if straightening a fork. The cork is heading for the
-      Colonel, and will get there in 0.12 seconds.
-      (1 of 3 adjustments used.)
-      You fix the room in your mind. RESET will bring you back to this. (1 of 3
-      adjustments used.)
-      (You thread your way to table two.)
-      You give it the merest touch of the elbow. The Pekingese is leaping at the
-      critic, and will get there in 0.99 seconds.
-      (2 of 3 adjustments used.)
-      You exchange the ring and the lobster. If Aunt Augusta is startled while she
-      still has the ring, she will throw it at Edwin. The lobster is being offered
-      to Beatrice, and will get there in 0.90 seconds.
-      (3 of 3 adjustments used.)
-      Everything is back as you kept it. (1 of 3 adjustments used.)
-      Adjustments:
-        turned the cork toward the Colonel
-      Moving:
-        0.12 seconds  The cork is heading for the Colonel.
-        0.66 seconds  The Pekingese is leaping at the critic.
-        0.90 seconds  The ring is being offered to Beatrice.
-      Still, for now:
-        If Aunt Augusta is startled while she still has the lobster, she will
-          throw it at Edwin.
-      ~ Not Now, Edwin ~
-      1 of 5 stars
-      """
-  })
+  check_transcript("""
+    > turn the cork toward the Colonel
+    (You thread your way to the bar.)
+    You apply two fingers, as if straightening a fork. The cork is heading for the
+    Colonel, and will get there in 0.12 seconds.
+    (1 of 3 adjustments used.)
+    > keep
+    You fix the room in your mind. RESET will bring you back to this. (1 of 3
+    adjustments used.)
+    > nudge the dog back
+    (You thread your way to table two.)
+    You give it the merest touch of the elbow. The Pekingese is leaping at the
+    critic, and will get there in 0.99 seconds.
+    (2 of 3 adjustments used.)
+    > swap the ring with the lobster
+    You exchange the ring and the lobster. If Aunt Augusta is startled while she
+    still has the ring, she will throw it at Edwin. The lobster is being offered
+    to Beatrice, and will get there in 0.90 seconds.
+    (3 of 3 adjustments used.)
+    > reset
+    Everything is back as you kept it. (1 of 3 adjustments used.)
+    > pad
+    Adjustments:
+      turned the cork toward the Colonel
+    Moving:
+      0.12 seconds  The cork is heading for the Colonel.
+      0.66 seconds  The Pekingese is leaping at the critic.
+      0.90 seconds  The ring is being offered to Beatrice.
+    Still, for now:
+      If Aunt Augusta is startled while she still has the lobster, she will
+        throw it at Edwin.
+    > resume
+    ~ Not Now, Edwin ~
+    1 of 5 stars
+    """)
 }
 
 test "a reset to the kept room is one change, and undo doesn't take back a keep" with scenarios {
-  with_game(() => {
-    lines: List<Str> = [
-      "turn the cork toward the Colonel",
-      "keep",
-      "nudge the tureen back",
-      "reset",
-      "reset",
-      "undo",
-      "undo",
-      "undo",
-      "undo",
-      "reset",
-      "pad",
-    ]
-    expect replies(lines) == """
-      (You thread your way to the bar.)
-      You apply two fingers, as if straightening a fork. The cork is heading for the
-      Colonel, and will get there in 0.12 seconds.
-      (1 of 3 adjustments used.)
-      You fix the room in your mind. RESET will bring you back to this. (1 of 3
-      adjustments used.)
-      (You thread your way to the aisle.)
-      You give it the merest touch of the elbow. The tureen is heading for Beatrice,
-      and will get there in 0.84 seconds.
-      (2 of 3 adjustments used.)
-      Everything is back as you kept it. (1 of 3 adjustments used.)
-      Everything is back as you kept it. (1 of 3 adjustments used.)
-      You think better of it. (2 of 3 adjustments used.)
-      You think better of it. (1 of 3 adjustments used.)
-      You think better of it. (0 of 3 adjustments used.)
-      There's nothing to take back.
-      Everything is back as you kept it. (1 of 3 adjustments used.)
-      Adjustments:
-        turned the cork toward the Colonel
-      Moving:
-        0.12 seconds  The cork is heading for the Colonel.
-        0.56 seconds  The tureen is heading for Beatrice.
-      Still, for now: nothing that you've examined.
-      """
-  })
+  check_transcript("""
+    > turn the cork toward the Colonel
+    (You thread your way to the bar.)
+    You apply two fingers, as if straightening a fork. The cork is heading for the
+    Colonel, and will get there in 0.12 seconds.
+    (1 of 3 adjustments used.)
+    > keep
+    You fix the room in your mind. RESET will bring you back to this. (1 of 3
+    adjustments used.)
+    > nudge the tureen back
+    (You thread your way to the aisle.)
+    You give it the merest touch of the elbow. The tureen is heading for Beatrice,
+    and will get there in 0.84 seconds.
+    (2 of 3 adjustments used.)
+    > reset
+    Everything is back as you kept it. (1 of 3 adjustments used.)
+    > reset
+    Everything is back as you kept it. (1 of 3 adjustments used.)
+    > undo
+    You think better of it. (2 of 3 adjustments used.)
+    > undo
+    You think better of it. (1 of 3 adjustments used.)
+    > undo
+    You think better of it. (0 of 3 adjustments used.)
+    > undo
+    There's nothing to take back.
+    > reset
+    Everything is back as you kept it. (1 of 3 adjustments used.)
+    > pad
+    Adjustments:
+      turned the cork toward the Colonel
+    Moving:
+      0.12 seconds  The cork is heading for the Colonel.
+      0.56 seconds  The tureen is heading for Beatrice.
+    Still, for now: nothing that you've examined.
+    """)
 }
 
 test "after forget, reset is as it was before" with scenarios {
-  with_game(() => {
-    lines: List<Str> = [
-      "forget",
-      "turn the cork toward the Colonel",
-      "keep",
-      "nudge the dog back",
-      "forget",
-      "look",
-      "pad",
-      "forget",
-      "reset",
-      "undo",
-    ]
-    expect replies(lines) == """
-      You aren't keeping anything.
-      (You thread your way to the bar.)
-      You apply two fingers, as if straightening a fork. The cork is heading for the
-      Colonel, and will get there in 0.12 seconds.
-      (1 of 3 adjustments used.)
-      You fix the room in your mind. RESET will bring you back to this. (1 of 3
-      adjustments used.)
-      (You thread your way to table two.)
-      You give it the merest touch of the elbow. The Pekingese is leaping at the
-      critic, and will get there in 0.99 seconds.
-      (2 of 3 adjustments used.)
-      You let it go. RESET will put everything back as you found it.
-      TABLE TWO
-      Chosen for its uninterrupted view of table nine. Aunt Augusta is holding the
-      lobster. The Pekingese is four feet off the ground.
-      You can walk north to table four, south to the bar or west to table nine.
-      Adjustments:
-        turned the cork toward the Colonel
-        nudged the Pekingese back
-      Moving:
-        0.12 seconds  The cork is heading for the Colonel.
-        0.99 seconds  The Pekingese is leaping at the critic.
-      Still, for now: nothing that you've examined.
-      You aren't keeping anything.
-      Everything is back as you found it, heaven help you. (0 of 3 adjustments
-      used.)
-      You think better of it. (2 of 3 adjustments used.)
-      """
-  })
+  check_transcript("""
+    > forget
+    You aren't keeping anything.
+    > turn the cork toward the Colonel
+    (You thread your way to the bar.)
+    You apply two fingers, as if straightening a fork. The cork is heading for the
+    Colonel, and will get there in 0.12 seconds.
+    (1 of 3 adjustments used.)
+    > keep
+    You fix the room in your mind. RESET will bring you back to this. (1 of 3
+    adjustments used.)
+    > nudge the dog back
+    (You thread your way to table two.)
+    You give it the merest touch of the elbow. The Pekingese is leaping at the
+    critic, and will get there in 0.99 seconds.
+    (2 of 3 adjustments used.)
+    > forget
+    You let it go. RESET will put everything back as you found it.
+    > look
+    TABLE TWO
+    Chosen for its uninterrupted view of table nine. Aunt Augusta is holding the
+    lobster. The Pekingese is four feet off the ground.
+    You can walk north to table four, south to the bar or west to table nine.
+    > pad
+    Adjustments:
+      turned the cork toward the Colonel
+      nudged the Pekingese back
+    Moving:
+      0.12 seconds  The cork is heading for the Colonel.
+      0.99 seconds  The Pekingese is leaping at the critic.
+    Still, for now: nothing that you've examined.
+    > forget
+    You aren't keeping anything.
+    > reset
+    Everything is back as you found it, heaven help you. (0 of 3 adjustments
+    used.)
+    > undo
+    You think better of it. (2 of 3 adjustments used.)
+    """)
 }
 
 test "a later keep replaces the kept room, and its adjustments aren't locked or free"
     with scenarios {
-  with_game(() => {
-    lines: List<Str> = [
-      "turn the cork toward the Colonel",
-      "keep",
-      "turn the tureen toward the critic",
-      "keep",
-      "nudge the dog back",
-      "nudge the chef",
-      "turn the cork toward the violinist",
-      "again",
-      "nudge the tureen back",
-      "resume",
-      "rewind",
-      "pad",
-    ]
-    expect replies(lines) == """
-      (You thread your way to the bar.)
-      You apply two fingers, as if straightening a fork. The cork is heading for the
-      Colonel, and will get there in 0.12 seconds.
-      (1 of 3 adjustments used.)
-      You fix the room in your mind. RESET will bring you back to this. (1 of 3
-      adjustments used.)
-      (You thread your way to the aisle.)
-      You apply two fingers, as if straightening a fork. The tureen is heading for
-      the critic, and will get there in 0.56 seconds.
-      (2 of 3 adjustments used.)
-      You fix the room in your mind. RESET will bring you back to this. (2 of 3
-      adjustments used.)
-      (You thread your way to table two.)
-      You give it the merest touch of the elbow. The Pekingese is leaping at the
-      critic, and will get there in 0.99 seconds.
-      (3 of 3 adjustments used.)
-      Three adjustments are all that you dare. UNDO the last, put one back by hand,
-      or RESET.
-      (You thread your way to the bar.)
-      You apply two fingers, as if straightening a fork. The cork is heading for the
-      violinist, and will get there in 0.12 seconds.
-      (2 of 3 adjustments used.)
-      Everything is back as you kept it. (2 of 3 adjustments used.)
-      (You thread your way to the aisle.)
-      You give it the merest touch of the elbow. The tureen is heading for the
-      critic, and will get there in 0.84 seconds.
-      (3 of 3 adjustments used.)
-      ~ Nothing Whatever Happened ~
-      5 of 5 stars
-      Everything is back as you kept it. (2 of 3 adjustments used.)
-      Adjustments:
-        turned the tureen toward the critic
-        turned the cork toward the Colonel
-      Moving:
-        0.12 seconds  The cork is heading for the Colonel.
-        0.56 seconds  The tureen is heading for the critic.
-        0.66 seconds  The Pekingese is leaping at the critic.
-      Still, for now: nothing that you've examined.
-      """
-  })
+  check_transcript("""
+    > turn the cork toward the Colonel
+    (You thread your way to the bar.)
+    You apply two fingers, as if straightening a fork. The cork is heading for the
+    Colonel, and will get there in 0.12 seconds.
+    (1 of 3 adjustments used.)
+    > keep
+    You fix the room in your mind. RESET will bring you back to this. (1 of 3
+    adjustments used.)
+    > turn the tureen toward the critic
+    (You thread your way to the aisle.)
+    You apply two fingers, as if straightening a fork. The tureen is heading for
+    the critic, and will get there in 0.56 seconds.
+    (2 of 3 adjustments used.)
+    > keep
+    You fix the room in your mind. RESET will bring you back to this. (2 of 3
+    adjustments used.)
+    > nudge the dog back
+    (You thread your way to table two.)
+    You give it the merest touch of the elbow. The Pekingese is leaping at the
+    critic, and will get there in 0.99 seconds.
+    (3 of 3 adjustments used.)
+    > nudge the chef
+    Three adjustments are all that you dare. UNDO the last, put one back by hand,
+    or RESET.
+    > turn the cork toward the violinist
+    (You thread your way to the bar.)
+    You apply two fingers, as if straightening a fork. The cork is heading for the
+    violinist, and will get there in 0.12 seconds.
+    (2 of 3 adjustments used.)
+    > again
+    Everything is back as you kept it. (2 of 3 adjustments used.)
+    > nudge the tureen back
+    (You thread your way to the aisle.)
+    You give it the merest touch of the elbow. The tureen is heading for the
+    critic, and will get there in 0.84 seconds.
+    (3 of 3 adjustments used.)
+    > resume
+    ~ Nothing Whatever Happened ~
+    5 of 5 stars
+    > rewind
+    Everything is back as you kept it. (2 of 3 adjustments used.)
+    > pad
+    Adjustments:
+      turned the tureen toward the critic
+      turned the cork toward the Colonel
+    Moving:
+      0.12 seconds  The cork is heading for the Colonel.
+      0.56 seconds  The tureen is heading for the critic.
+      0.66 seconds  The Pekingese is leaping at the critic.
+    Still, for now: nothing that you've examined.
+    """)
 }
 
 test "a recall doesn't replace the kept room" with scenarios {
-  with_game(() => {
-    lines: List<Str> = [
-      "turn the Colonel toward the aquarium",
-      "resume",
-      "reset",
-      "swap the ring with the tray",
-      "swap the ring with the cork",
-      "keep",
-      "recall 11",
-      "restart",
-      "pad",
-      "undo",
-      "pad",
-    ]
-    expect replies(lines) == """
-      (You thread your way to table six.)
-      You apply two fingers, as if straightening a fork. The Colonel is falling
-      toward the aquarium, and will get there in 0.38 seconds.
-      (1 of 3 adjustments used.)
-      ~ Naval Manoeuvres ~
-      1 of 5 stars
-      Everything is back as you found it, heaven help you. (0 of 3 adjustments
-      used.)
-      You exchange the ring and the tray. If the head waiter is startled while he
-      still has the ring, he will throw it at Beatrice. The tray is being offered to
-      Beatrice, and will get there in 0.90 seconds.
-      (1 of 3 adjustments used.)
-      (You thread your way to the bar.)
-      You exchange the ring and the cork. The ring is heading for the violinist, and
-      will get there in 0.12 seconds. If the head waiter is startled while he still
-      has the cork, he will throw it at Beatrice.
-      (2 of 3 adjustments used.)
-      You fix the room in your mind. RESET will bring you back to this. (2 of 3
-      adjustments used.)
-      You put everything as it was for "Naval Manoeuvres". (1 of 3 adjustments
-      used.)
-      Everything is back as you kept it. (2 of 3 adjustments used.)
-      Adjustments:
-        swapped the ring with the tray
-        swapped the cork with the ring
-      Moving:
-        0.12 seconds  The ring is heading for the violinist.
-        0.38 seconds  The Colonel is falling toward the cake trolley.
-        0.90 seconds  The tray is being offered to Beatrice.
-      Still, for now:
-        If the head waiter is startled while he still has the cork, he will throw
-          it at Beatrice.
-      You think better of it. (1 of 3 adjustments used.)
-      Adjustments:
-        turned the Colonel toward the aquarium
-      Moving:
-        0.12 seconds  The cork is heading for the violinist.
-        0.38 seconds  The Colonel is falling toward the aquarium.
-        0.90 seconds  The ring is being offered to Beatrice.
-      Still, for now:
-        If the head waiter is startled while he still has the tray, he will throw
-          it at Beatrice.
-      """
-  })
+  check_transcript("""
+    > turn the Colonel toward the aquarium
+    (You thread your way to table six.)
+    You apply two fingers, as if straightening a fork. The Colonel is falling
+    toward the aquarium, and will get there in 0.38 seconds.
+    (1 of 3 adjustments used.)
+    > resume
+    ~ Naval Manoeuvres ~
+    1 of 5 stars
+    > reset
+    Everything is back as you found it, heaven help you. (0 of 3 adjustments
+    used.)
+    > swap the ring with the tray
+    You exchange the ring and the tray. If the head waiter is startled while he
+    still has the ring, he will throw it at Beatrice. The tray is being offered to
+    Beatrice, and will get there in 0.90 seconds.
+    (1 of 3 adjustments used.)
+    > swap the ring with the cork
+    (You thread your way to the bar.)
+    You exchange the ring and the cork. The ring is heading for the violinist, and
+    will get there in 0.12 seconds. If the head waiter is startled while he still
+    has the cork, he will throw it at Beatrice.
+    (2 of 3 adjustments used.)
+    > keep
+    You fix the room in your mind. RESET will bring you back to this. (2 of 3
+    adjustments used.)
+    > recall 11
+    You put everything as it was for "Naval Manoeuvres". (1 of 3 adjustments
+    used.)
+    > restart
+    Everything is back as you kept it. (2 of 3 adjustments used.)
+    > pad
+    Adjustments:
+      swapped the ring with the tray
+      swapped the cork with the ring
+    Moving:
+      0.12 seconds  The ring is heading for the violinist.
+      0.38 seconds  The Colonel is falling toward the cake trolley.
+      0.90 seconds  The tray is being offered to Beatrice.
+    Still, for now:
+      If the head waiter is startled while he still has the cork, he will throw
+        it at Beatrice.
+    > undo
+    You think better of it. (1 of 3 adjustments used.)
+    > pad
+    Adjustments:
+      turned the Colonel toward the aquarium
+    Moving:
+      0.12 seconds  The cork is heading for the violinist.
+      0.38 seconds  The Colonel is falling toward the aquarium.
+      0.90 seconds  The ring is being offered to Beatrice.
+    Still, for now:
+      If the head waiter is startled while he still has the tray, he will throw
+        it at Beatrice.
+    """)
 }
 
 test "keep and forget are whole commands, and the room can be kept as it was found" with scenarios {
-  with_game(() => {
-    lines: List<Str> = [
-      "keep cork",
-      "forget dog",
-      "KEEP.",
-      "undo",
-      "nudge the dog back",
-      "reset",
-      "forget",
-      "reset",
-    ]
-    expect replies(lines) == """
-      That's not among your duties. HELP lists them.
-      That's not among your duties. HELP lists them.
-      You fix the room in your mind. RESET will bring you back to this. (0 of 3
-      adjustments used.)
-      There's nothing to take back.
-      (You thread your way to table two.)
-      You give it the merest touch of the elbow. The Pekingese is leaping at the
-      critic, and will get there in 0.99 seconds.
-      (1 of 3 adjustments used.)
-      Everything is back as you kept it. (0 of 3 adjustments used.)
-      You let it go. RESET will put everything back as you found it.
-      Everything is back as you found it, heaven help you. (0 of 3 adjustments
-      used.)
-      """
-  })
+  check_transcript("""
+    > keep cork
+    That's not among your duties. HELP lists them.
+    > forget dog
+    That's not among your duties. HELP lists them.
+    > KEEP.
+    You fix the room in your mind. RESET will bring you back to this. (0 of 3
+    adjustments used.)
+    > undo
+    There's nothing to take back.
+    > nudge the dog back
+    (You thread your way to table two.)
+    You give it the merest touch of the elbow. The Pekingese is leaping at the
+    critic, and will get there in 0.99 seconds.
+    (1 of 3 adjustments used.)
+    > reset
+    Everything is back as you kept it. (0 of 3 adjustments used.)
+    > forget
+    You let it go. RESET will put everything back as you found it.
+    > reset
+    Everything is back as you found it, heaven help you. (0 of 3 adjustments
+    used.)
+    """)
 }
 
 test "a second run starts with nothing kept" with scenarios {
   with_game(() => {
-    lines: List<Str> = [
-      "turn the Colonel toward the aquarium",
-      "resume",
-      "keep",
-      "forget",
-      "turn the cork toward the Colonel",
-      "keep",
-      "quit",
-    ]
-    expect replies(lines, "--diary evenings") == """
-      (You thread your way to table six.)
-      You apply two fingers, as if straightening a fork. The Colonel is falling
-      toward the aquarium, and will get there in 0.38 seconds.
-      (1 of 3 adjustments used.)
-      ~ Naval Manoeuvres ~
-      1 of 5 stars
-      You fix the room in your mind. RESET will bring you back to this. (1 of 3
-      adjustments used.)
-      You let it go. RESET will put everything back as you found it.
-      (You thread your way to the bar.)
-      You apply two fingers, as if straightening a fork. The cork is heading for the
-      Colonel, and will get there in 0.12 seconds.
-      (2 of 3 adjustments used.)
-      You fix the room in your mind. RESET will bring you back to this. (2 of 3
-      adjustments used.)
-      You hang your apron on the air, where it stays, and leave by the kitchen.
+    check_run(
+      "--diary evenings",
       """
+        > turn the Colonel toward the aquarium
+        (You thread your way to table six.)
+        You apply two fingers, as if straightening a fork. The Colonel is falling
+        toward the aquarium, and will get there in 0.38 seconds.
+        (1 of 3 adjustments used.)
+        > resume
+        ~ Naval Manoeuvres ~
+        1 of 5 stars
+        > keep
+        You fix the room in your mind. RESET will bring you back to this. (1 of 3
+        adjustments used.)
+        > forget
+        You let it go. RESET will put everything back as you found it.
+        > turn the cork toward the Colonel
+        (You thread your way to the bar.)
+        You apply two fingers, as if straightening a fork. The cork is heading for the
+        Colonel, and will get there in 0.12 seconds.
+        (2 of 3 adjustments used.)
+        > keep
+        You fix the room in your mind. RESET will bring you back to this. (2 of 3
+        adjustments used.)
+        > quit
+        You hang your apron on the air, where it stays, and leave by the kitchen.
+        """,
+    )
 
-    later: List<Str> = [
-      "forget",
-      "reset",
-      "recall 11",
-      "reset",
-    ]
-    expect replies(later, "--diary evenings") == """
-      You aren't keeping anything.
-      Everything is back as you found it, heaven help you. (0 of 3 adjustments
-      used.)
-      You put everything as it was for "Naval Manoeuvres". (1 of 3 adjustments
-      used.)
-      Everything is back as you found it, heaven help you. (0 of 3 adjustments
-      used.)
+    check_run(
+      "--diary evenings",
       """
+        > forget
+        You aren't keeping anything.
+        > reset
+        Everything is back as you found it, heaven help you. (0 of 3 adjustments
+        used.)
+        > recall 11
+        You put everything as it was for "Naval Manoeuvres". (1 of 3 adjustments
+        used.)
+        > reset
+        Everything is back as you found it, heaven help you. (0 of 3 adjustments
+        used.)
+        """,
+    )
   })
 }
 
 test "keep and forget don't write the diary's file" with scenarios {
   with_game(() => {
-    _ = replies(["turn cork", "keep", "reset", "forget", "keep"], "--diary evenings")
+    run = run_command("--diary evenings", input: "turn cork\nkeep\nreset\nforget\nkeep")
+    expect run.exit_code == 0 and run.stderr == ""
     expect read_file("evenings") is none
   })
 }
