@@ -1,14 +1,13 @@
-import ./helpers { arranged, attempted, every_arrangement }
+import ./helpers { after, arranged, attempted, changes_after, every_arrangement, last_reply }
 
-fn after(lines: [Str]) -> Game {
-  var game = Game()
-  for line in lines { _ = game.respond(line) }
-  game
-}
+// These three let the tests in other files reach inside a Game.
 
-fn last_reply(lines: [Str]) -> Text {
-  var game = after(lines[..lines.size - 1])
-  game.respond(lines[lines.size - 1])
+pub fn game_set_to(room: Arrangement) -> Game { Game { ..Game(), arrangement: room } }
+
+pub fn with_kept_room(game: Game, room: Arrangement?) -> Game { Game { ..game, kept: room } }
+
+pub fn try_command(edit game: Game, command: Command) {
+  _ = game.obey(command) catch _ { return }
 }
 
 test "the waiter walks by the compass or by name, and not through walls" {
@@ -21,8 +20,6 @@ test "he walks over to what he examines" {
   expect last_reply(["x ring"]).starts_with("(You thread your way to table nine.)\n")
   expect last_reply(["x ring", "x beatrice"]).starts_with("Miss Beatrice Lark")
 }
-
-fn changes_after(lines: [Str]) -> List<Adjustment> { after(lines).arrangement.changes() }
 
 test "a turn takes a figure, a thing, a place or no target at all" {
   expect changes_after(["turn cork toward gong"]) == [:turn(:bottle, :gong)]
@@ -82,6 +79,8 @@ test "what can't be done is explained, and changes nothing" {
     ("undo", "nothing to take back"),
     ("", "No time passes"),
     ("eat the cake", "not among your duties"),
+    ("keep cork", "That's not among your duties. HELP lists them."),
+    ("forget dog", "That's not among your duties. HELP lists them."),
     ("nudge the ceiling", "don't see that here"),
     ("swap ring", "Try it like this"),
     ("recall 11", "You haven't seen that ending yet."),
@@ -244,56 +243,11 @@ test "a clue or a spoiler counts the steps, and changes nothing" {
   expect game == Game()
 }
 
-test "keep and forget change only what's kept" {
-  before = after(["turn colonel to tank", "resume", "turn cork", "x dog"])
-  var game = copy before
-  expect game.respond("keep")
-    == "You fix the room in your mind. RESET will bring you back to this. (2 of 3 adjustments used.)"
-  expect game == Game { ..before, kept: before.arrangement }
-  expect game.respond("forget") == "You let it go. RESET will put everything back as you found it."
-  expect game.respond("forget") == "You aren't keeping anything."
-  expect game == before
-}
-
-test "each word for reset goes back to the kept room, as one change" {
-  word = each("reset", "restart", "rewind", "again")
-  var game = after(["pull dog", "keep", "turn chair", "swap ring tray"])
-  for _ in 0..2 {
-    expect game.respond(word) == "Everything is back as you kept it. (1 of 3 adjustments used.)"
-    expect game.arrangement.changes() == [:nudge(:dog, :back)]
-  }
-
-  expect game.respond("undo") == "You think better of it. (3 of 3 adjustments used.)"
-}
-
-test "the room can be kept as it was found" {
-  expect last_reply(["pull dog", "keep", "undo", "keep", "turn cork", "reset"])
-    == "Everything is back as you kept it. (0 of 3 adjustments used.)"
-}
-
 test "kept adjustments aren't locked, and aren't free" {
   three: List<Str> = ["turn cork", "nudge dog", "swap ring tray", "keep"]
   expect last_reply(three + ["turn chef"]).starts_with("Three adjustments")
   expect changes_after(three + ["pull dog", "turn chef"]).has(:turn(:chef, :trolley))
   expect changes_after(three + ["undo", "undo", "undo"]).is_empty()
-}
-
-test "whatever is done after keep, reset gives that room until it's replaced or forgotten" (
-  adjustments: List<Adjustment>,
-  commands: List<Command>,
-) {
-  set_time_limit(120s)
-  var game = Game(), kept = attempted(adjustments)
-  game.arrangement = kept
-  _ = game.respond("keep")
-  for command in commands {
-    if command == :keep { kept = game.arrangement }
-    if command == :forget { kept = Arrangement.as_found() }
-    _ = game.obey(command) catch _ { continue }
-  }
-
-  _ = game.respond("reset")
-  expect game.arrangement == kept
 }
 
 test "a clue or a spoiler counts reset as a step to the kept room" {

@@ -1,6 +1,7 @@
-// Ways for tests to make arrangements.
+// Ways for tests to make arrangements, and to play a game without the terminal.
 import ./arrangement { Adjustment, Arrangement, Nudge }
 import ./cast { Figure, Prop }
+import ./game { Game }
 
 pub fn arranged(adjustments: [Adjustment]) -> Arrangement {
   var arrangement = Arrangement.as_found()
@@ -54,3 +55,16 @@ pub fn every_arrangement(depth: Int) -> List<Arrangement> {
 
   found
 }
+
+pub fn after(lines: [Str]) -> Game {
+  var game = Game()
+  for line in lines { _ = game.respond(line) }
+  game
+}
+
+pub fn last_reply(lines: [Str]) -> Text {
+  var game = after(lines[..lines.size - 1])
+  game.respond(lines[lines.size - 1])
+}
+
+pub fn changes_after(lines: [Str]) -> List<Adjustment> { after(lines).arrangement.changes() }
