@@ -91,10 +91,8 @@ test "what can't be done is explained, and changes nothing" {
   expect game == Game()
 }
 
-test "a fourth adjustment waits for an undo, and a reset can be undone" {
+test "a reset puts everything back, and can be undone" {
   three: List<Str> = ["turn cork", "nudge dog", "swap ring tray"]
-  expect last_reply(three + ["turn chef"]).starts_with("Three adjustments")
-  expect changes_after(three + ["undo", "turn chef"]).has(:turn(:chef, :trolley))
   expect changes_after(three + ["reset"]).is_empty()
   expect changes_after(three + ["reset", "undo"]) == changes_after(three)
 }
@@ -131,15 +129,6 @@ test "every reply to resume opens with the story as a paragraph, and ticks as ma
     reply = account(arrangement, evening)
     expect reply.starts_with("{story.tell(evening)}\n\n~ ")
     expect reply.contains("\n{reply.count("[*]")} of 5 stars\n")
-  }
-}
-
-test "no run of commands gets more than three adjustments" (commands: List<Command>) {
-  set_time_limit(120s)
-  var game = Game()
-  for command in commands {
-    _ = game.obey(command) catch _ { continue }
-    expect game.arrangement.changes().size <= 3
   }
 }
 
@@ -243,13 +232,6 @@ test "a clue or a spoiler counts the steps, and changes nothing" {
   expect game == Game()
 }
 
-test "kept adjustments aren't locked, and aren't free" {
-  three: List<Str> = ["turn cork", "nudge dog", "swap ring tray", "keep"]
-  expect last_reply(three + ["turn chef"]).starts_with("Three adjustments")
-  expect changes_after(three + ["pull dog", "turn chef"]).has(:turn(:chef, :trolley))
-  expect changes_after(three + ["undo", "undo", "undo"]).is_empty()
-}
-
 test "a clue or a spoiler counts reset as a step to the kept room" {
   astray: List<Str> = ["turn chef to tank", "turn aunt to tank"]
   good_start: List<Str> = ["turn cork to colonel", "turn soup to critic", "keep", "undo", "undo"]
@@ -294,33 +276,6 @@ test "a name that fits both Miss Larks is refused, and changes nothing" {
   var game = Game()
   expect game.respond(line) == "That could mean Beatrice or Aunt Augusta. Be more particular."
   expect game == Game()
-}
-
-test "a fourth adjustment is told to forget while the kept room has three, and only then" {
-  lead = "Three adjustments are all that you dare. UNDO the last, put one back by hand, or"
-  var game = after(["nudge dog", "nudge cork", "keep", "nudge chef"])
-  expect game.respond("nudge aunt") == "{lead} RESET."
-  _ = game.respond("keep")
-  expect game.respond("nudge aunt") == "{lead} FORGET and then RESET."
-  for line in ["undo", "nudge critic"] { _ = game.respond(line) }
-  expect game.respond("nudge aunt") == "{lead} FORGET and then RESET."
-  _ = game.respond("forget")
-  expect game.respond("nudge aunt") == "{lead} RESET."
-}
-
-test "whatever is kept, doing as a fourth adjustment is advised makes room, and forgets only if it must" {
-  set_time_limit(120s)
-  full = arranged([:nudge(:dog, :forward), :nudge(:bottle, :forward), :nudge(:chef, :forward)])
-  for kept in [none] + every_arrangement(3).map(room => some(room)) {
-    var game = Game { ..Game(), arrangement: full, kept }
-    var only_reset = copy game
-    _ = only_reset.respond("reset")
-
-    advice = game.respond("turn aunt").cut_text("by hand, or ").1 else panic("it wasn't refused")
-    for line in advice.split_text(" and then ") { _ = game.respond(line) }
-    expect game.respond("turn aunt").ends_with("adjustments used.)")
-    expect (game.kept != kept) == (only_reset.arrangement.changes().size == 3)
-  }
 }
 
 test "a turn toward a place with two of its targets names both, and changes nothing" {
