@@ -1,6 +1,6 @@
 // Three adjustments, and what a player who tries a fourth is told.
 import ./command { Command }
-import ./game { Game, game_set_to, try_command, with_kept_room }
+import ./game { Game, try_command, with_kept_room, with_room }
 import ./helpers { after, arranged, changes_after, every_arrangement, last_reply }
 
 test "a fourth adjustment waits until one is undone or put back, even if the three are kept" {
@@ -28,7 +28,7 @@ test "whatever is kept, doing as a fourth adjustment is advised makes room, and 
   set_time_limit(120s)
   full = arranged([:nudge(:dog, :forward), :nudge(:bottle, :forward), :nudge(:chef, :forward)])
   for kept in [none] + every_arrangement(3).map(room => some(room)) {
-    var game = with_kept_room(game_set_to(full), kept)
+    var game = with_kept_room(with_room(Game(), full), kept)
     var only_reset = copy game
     _ = only_reset.respond("reset")
 

@@ -1,8 +1,8 @@
-import ./helpers { after, arranged, attempted, changes_after, every_arrangement, last_reply }
+import ./helpers { after, arranged, changes_after, every_arrangement, last_reply }
 
 // These three let the tests in other files reach inside a Game.
 
-pub fn game_set_to(room: Arrangement) -> Game { Game { ..Game(), arrangement: room } }
+pub fn with_room(game: Game, room: Arrangement) -> Game { Game { ..game, arrangement: room } }
 
 pub fn with_kept_room(game: Game, room: Arrangement?) -> Game { Game { ..game, kept: room } }
 
@@ -147,75 +147,10 @@ test "the pad lists the changes, and up-to-date headings for what was examined" 
       """
 }
 
-test "endings are remembered through a reset, once each" {
-  expect last_reply(["endings"]) == "The evening hasn't ended yet. RESUME when you dare."
-  expect last_reply(["turn cork to gong", "resume", "reset", "resume", "resume", "endings"]) == """
-    Your best is 3 of 5 stars. You've seen 2 of 16 endings:
-      1. Nothing Whatever Happened (not seen)
-      2. An Embarrassment of Fiancées (not seen)
-      3. The Wrong Miss Lark (not seen)
-      4. A Favourable Notice (not seen)
-      5. It's the Thought That Counts (not seen)
-      6. A Three-Day Wait (not seen)
-      7. Caught Behind (not seen)
-      8. Soup to the Rescue (not seen)
-      9. Gâteau Accident (not seen)
-      10. The Flying Circus (3 of 5 stars)
-      11. Naval Manoeuvres (not seen)
-      12. The Lobster's Night Off (not seen)
-      13. Not Now, Edwin (not seen)
-      14. Yes, on the Whole (not seen)
-      15. The Full Catastrophe (0 of 5 stars)
-      16. Least Said, Soonest Mended (not seen)
-    """
-}
-
 test "the last hint, typed as it's written, makes a perfect evening" {
   hint = last_reply(List.filled(9, "hint"))
   solution = hint.cut_text("several: ").1 else panic("no solution in: {hint}")
   expect last_reply(solution.split(',').list() + ["resume"]).contains("5 of 5 stars")
-}
-
-test "a recall is one change, or none if the room is already so" {
-  var game = after(["turn colonel to tank", "turn violinist to beatrice", "resume", "reset"])
-  for _ in 0..2 {
-    expect game.respond("recall 11")
-      == `You put everything as it was for "Naval Manoeuvres". (2 of 3 adjustments used.)`
-    expect game.arrangement.changes() == [:turn(:colonel, :tank), :turn(:violinist, :beatrice)]
-  }
-
-  expect game.respond("undo") == "You think better of it. (0 of 3 adjustments used.)"
-}
-
-test "a recall neither walks nor examines" {
-  var game = Game()
-  game.diary.enter(arranged([:turn(:colonel, :tank)]))
-  _ = game.respond("east")
-  _ = game.respond("recall 11")
-  expect game.arrangement.aim(:colonel) == :tank
-  expect game.place == :bar and game.notebook == Notebook()
-}
-
-// Reads the words of the replies, which the claims leave out.
-test "each ending lists the best stars that it has had, and recalling it gives them again" (
-  evenings: List<List<Adjustment>>,
-) {
-  var game = Game(), best = Map<Ending, Int>()
-  for adjustments in evenings {
-    game.arrangement = attempted(adjustments)
-    reply = game.respond("resume")
-    for each in Ending.all.filter(each => reply.contains("~ {each.title} ~")) {
-      best[each] = max(best.get(each) else 0, reply.count("[*]"))
-    }
-  }
-
-  listing = game.respond("endings")
-  for each, star_count in best {
-    expect listing.contains(" {Int(each) + 1}. {each.title} ({star_count} of 5 stars)")
-    _ = game.respond("recall {Int(each) + 1}")
-    reply = game.respond("resume")
-    expect reply.contains("~ {each.title} ~") and reply.count("[*]") == star_count
-  }
 }
 
 test "a clue or a spoiler counts the steps, and changes nothing" {

@@ -2,7 +2,7 @@
 import server/scenarios { read_file, run_command }
 import ./arrangement { Adjustment, Arrangement }
 import ./command { Command }
-import ./game { game_set_to, try_command, with_kept_room }
+import ./game { Game, try_command, with_kept_room, with_room }
 import ./helpers { after, attempted }
 import ./transcript { check_run, check_transcript, with_game }
 
@@ -302,7 +302,7 @@ test "whatever is done after keep, reset gives that room until it's replaced or 
 ) {
   set_time_limit(120s)
   var kept = attempted(adjustments)
-  var game = game_set_to(kept)
+  var game = with_room(Game(), kept)
   _ = game.respond("keep")
   for command in commands {
     if command == :keep { kept = game.arrangement }

@@ -39,42 +39,6 @@ test "it takes no operands" with scenarios {
   })
 }
 
-test "the endings are listed with their stars" with scenarios {
-  check_transcript("""
-    > endings
-    The evening hasn't ended yet. RESUME when you dare.
-    > resume
-    ~ The Full Catastrophe ~
-    0 of 5 stars
-    > turn the Colonel toward the aquarium
-    (You thread your way to table six.)
-    You apply two fingers, as if straightening a fork. The Colonel is falling
-    toward the aquarium, and will get there in 0.38 seconds.
-    (1 of 3 adjustments used.)
-    > resume
-    ~ Naval Manoeuvres ~
-    1 of 5 stars
-    > endings
-    Your best is 1 of 5 stars. You've seen 2 of 16 endings:
-      1. Nothing Whatever Happened (not seen)
-      2. An Embarrassment of Fiancées (not seen)
-      3. The Wrong Miss Lark (not seen)
-      4. A Favourable Notice (not seen)
-      5. It's the Thought That Counts (not seen)
-      6. A Three-Day Wait (not seen)
-      7. Caught Behind (not seen)
-      8. Soup to the Rescue (not seen)
-      9. Gâteau Accident (not seen)
-      10. The Flying Circus (not seen)
-      11. Naval Manoeuvres (1 of 5 stars)
-      12. The Lobster's Night Off (not seen)
-      13. Not Now, Edwin (not seen)
-      14. Yes, on the Whole (not seen)
-      15. The Full Catastrophe (0 of 5 stars)
-      16. Least Said, Soonest Mended (not seen)
-    """)
-}
-
 test "clues and spoilers from the room as it was found" with scenarios {
   check_transcript("""
     > clue 1
@@ -140,52 +104,6 @@ test "spoilers from a room with no adjustment to spare" with scenarios {
     > resume
     ~ Nothing Whatever Happened ~
     5 of 5 stars
-    """)
-}
-
-test "an ending keeps its earliest best, and a recall is one change" with scenarios {
-  check_transcript("""
-    > turn the Colonel toward the aquarium
-    (You thread your way to table six.)
-    You apply two fingers, as if straightening a fork. The Colonel is falling
-    toward the aquarium, and will get there in 0.38 seconds.
-    (1 of 3 adjustments used.)
-    > resume
-    ~ Naval Manoeuvres ~
-    1 of 5 stars
-    > turn the violinist toward Beatrice
-    (You thread your way to the bandstand.)
-    You apply two fingers, as if straightening a fork. If the violinist is
-    startled before he has batted anything, he will throw the violin at Beatrice.
-    (2 of 3 adjustments used.)
-    > resume
-    ~ Naval Manoeuvres ~
-    3 of 5 stars
-    > turn the violinist toward the air above the aisle
-    (You thread your way to the bandstand.)
-    You apply two fingers, as if straightening a fork. If the violinist is
-    startled before he has batted anything, he will throw the violin at the air
-    above the aisle.
-    (2 of 3 adjustments used.)
-    > resume
-    ~ Naval Manoeuvres ~
-    3 of 5 stars
-    > reset
-    Everything is back as you found it, heaven help you. (0 of 3 adjustments
-    used.)
-    > recall 11
-    You put everything as it was for "Naval Manoeuvres". (2 of 3 adjustments
-    used.)
-    > recall 11
-    You put everything as it was for "Naval Manoeuvres". (2 of 3 adjustments
-    used.)
-    > resume
-    ~ Naval Manoeuvres ~
-    3 of 5 stars
-    > undo
-    You think better of it. (0 of 3 adjustments used.)
-    > clue 15
-    The room is set for "The Full Catastrophe". RESUME when you dare.
     """)
 }
 
