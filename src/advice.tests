@@ -1,14 +1,91 @@
+// `clue` and `spoil`. route.tests has the search behind them.
+import server/scenarios
 import ./arrangement { Adjustment }
 import ./game { Game }
-import ./helpers { arranged, attempted, every_arrangement }
+import ./helpers { after, arranged, attempted, every_arrangement, last_reply }
 import ./route { every_step }
+import ./transcript { check_transcript }
 
 const found = Arrangement.as_found()
 
-test "a spoiler adds the first step, unless the room is set" {
-  expect spoiler(found, found, :catastrophe) == clue(found, found, :catastrophe)
-  expect spoiler(found, found, :colonel_dunked)
-    == "\"Naval Manoeuvres\" is 1 step away.\nTry: turn the Colonel toward the aquarium"
+test "a clue counts the steps, and a spoiler adds the first, unless the room is set"
+    with scenarios {
+  check_transcript("""
+    > clue 1
+    "Nothing Whatever Happened" is 3 steps away.
+    > clue 15
+    The room is set for "The Full Catastrophe". RESUME when you dare.
+    > spoil 15
+    The room is set for "The Full Catastrophe". RESUME when you dare.
+    > clue 11
+    "Naval Manoeuvres" is 1 step away.
+    > spoil 11
+    "Naval Manoeuvres" is 1 step away.
+    Try: turn the Colonel toward the aquarium
+    > turn the Colonel toward the aquarium
+    (You thread your way to table six.)
+    You apply two fingers, as if straightening a fork. The Colonel is falling
+    toward the aquarium, and will get there in 0.38 seconds.
+    (1 of 3 adjustments used.)
+    > clue 11
+    The room is set for "Naval Manoeuvres". RESUME when you dare.
+    > spoil 9
+    "Gâteau Accident" is 1 step away.
+    Try: turn the chef toward the cake trolley
+    """)
+}
+
+test "spoilers from a room with no adjustment to spare" with scenarios {
+  check_transcript("""
+    > turn the cork toward the Colonel
+    (You thread your way to the bar.)
+    You apply two fingers, as if straightening a fork. The cork is heading for the
+    Colonel, and will get there in 0.12 seconds.
+    (1 of 3 adjustments used.)
+    > turn the tureen toward the critic
+    (You thread your way to the aisle.)
+    You apply two fingers, as if straightening a fork. The tureen is heading for
+    the critic, and will get there in 0.56 seconds.
+    (2 of 3 adjustments used.)
+    > nudge the Pekingese back
+    (You thread your way to table two.)
+    You give it the merest touch of the elbow. The Pekingese is leaping at the
+    critic, and will get there in 0.99 seconds.
+    (3 of 3 adjustments used.)
+    > spoil 2
+    "An Embarrassment of Fiancées" is 4 steps away.
+    Try: reset
+    > spoil 1
+    "Nothing Whatever Happened" is 2 steps away.
+    Try: nudge the Pekingese forward
+    > nudge the Pekingese forward
+    You give it the merest touch of the elbow. The Pekingese is leaping at the
+    critic, and will get there in 0.66 seconds.
+    (2 of 3 adjustments used.)
+    > clue 1
+    "Nothing Whatever Happened" is 1 step away.
+    > nudge the Pekingese forward
+    You give it the merest touch of the elbow. The Pekingese is leaping at the
+    critic, and will get there in 0.33 seconds.
+    (3 of 3 adjustments used.)
+    > spoil 1
+    The room is set for "Nothing Whatever Happened". RESUME when you dare.
+    > resume
+    ~ Nothing Whatever Happened ~
+    5 of 5 stars
+    """)
+}
+
+test "a clue or a spoiler changes nothing" {
+  expect after([each("clue 1", "clue 11", "clue 15", "spoil 11")]) == Game()
+}
+
+test "a clue or a spoiler counts reset as a step to the kept room" {
+  astray: List<Str> = ["turn chef to tank", "turn aunt to tank"]
+  good_start: List<Str> = ["turn cork to colonel", "turn soup to critic", "keep", "undo", "undo"]
+  expect last_reply(good_start + astray + ["spoil 1"]).ends_with("2 steps away.\nTry: reset")
+  expect last_reply(astray + ["keep", "clue 1"]).ends_with("5 steps away.")
+  expect last_reply(astray + ["keep", "forget", "spoil 1"]).ends_with("4 steps away.\nTry: reset")
 }
 
 test "it advises a reset only when nothing else is as short" {

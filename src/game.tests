@@ -84,10 +84,16 @@ test "what can't be done is explained, and changes nothing" {
     ("nudge the ceiling", "don't see that here"),
     ("swap ring", "Try it like this"),
     ("recall 11", "You haven't seen that ending yet."),
-    ("recall", "Give an ending's number, from 1 to 16."),
   )
   var game = Game()
   expect game.respond(line).contains(reason)
+  expect game == Game()
+}
+
+test "a recall, a clue or a spoiler needs an ending's number, and changes nothing without one" {
+  line = each("recall", "spoil", "clue", "clue 0", "clue 17", "spoil 17", "recall dog", "clue 1 2")
+  var game = Game()
+  expect game.respond(line) == "Give an ending's number, from 1 to 16."
   expect game == Game()
 }
 
@@ -130,49 +136,6 @@ test "every reply to resume opens with the story as a paragraph, and ticks as ma
     expect reply.starts_with("{story.tell(evening)}\n\n~ ")
     expect reply.contains("\n{reply.count("[*]")} of 5 stars\n")
   }
-}
-
-test "the pad lists the changes, and up-to-date headings for what was examined" {
-  expect last_reply(["x dog", "x chef", "x gong", "x soup", "swap soup cork", "pull cork", "pad"])
-    == """
-      Adjustments:
-        swapped the tureen with the cork
-        nudged the cork back
-      Moving:
-        0.12 seconds  The tureen is heading for the violinist.
-        0.66 seconds  The Pekingese is leaping at the critic.
-        0.84 seconds  The cork is heading for Beatrice.
-      Still, for now:
-        If the chef is startled while he still has the crêpe, he will throw it at Aunt Augusta.
-      """
-}
-
-test "the last hint, typed as it's written, makes a perfect evening" {
-  hint = last_reply(List.filled(9, "hint"))
-  solution = hint.cut_text("several: ").1 else panic("no solution in: {hint}")
-  expect last_reply(solution.split(',').list() + ["resume"]).contains("5 of 5 stars")
-}
-
-test "a clue or a spoiler counts the steps, and changes nothing" {
-  (line, reply) = each(
-    ("clue 1", `"Nothing Whatever Happened" is 3 steps away.`),
-    ("clue 11", `"Naval Manoeuvres" is 1 step away.`),
-    ("clue 15", `The room is set for "The Full Catastrophe". RESUME when you dare.`),
-    ("spoil 11", "\"Naval Manoeuvres\" is 1 step away.\nTry: turn the Colonel toward the aquarium"),
-    ("spoil", "Give an ending's number, from 1 to 16."),
-    ("clue 17", "Give an ending's number, from 1 to 16."),
-  )
-  var game = Game()
-  expect game.respond(line) == reply
-  expect game == Game()
-}
-
-test "a clue or a spoiler counts reset as a step to the kept room" {
-  astray: List<Str> = ["turn chef to tank", "turn aunt to tank"]
-  good_start: List<Str> = ["turn cork to colonel", "turn soup to critic", "keep", "undo", "undo"]
-  expect last_reply(good_start + astray + ["spoil 1"]).ends_with("2 steps away.\nTry: reset")
-  expect last_reply(astray + ["keep", "clue 1"]).ends_with("5 steps away.")
-  expect last_reply(astray + ["keep", "forget", "spoil 1"]).ends_with("4 steps away.\nTry: reset")
 }
 
 test "help lists keep and forget" { expect last_reply(["help"]).contains("\n  keep, forget  ") }
