@@ -1,3 +1,4 @@
+// Walking, examining, `reset` and `resume`.
 import ./helpers { after, changes_after, every_arrangement, last_reply }
 
 // These three let the tests in other files reach inside a Game.
@@ -21,17 +22,7 @@ test "he walks over to what he examines" {
   expect last_reply(["x ring", "x beatrice"]).starts_with("Miss Beatrice Lark")
 }
 
-test "a missing word doesn't get the wrong thing moved" {
-  line =
-    each("turn cork colonel", "turn tureen critic", "nudge dog, cork", "swap ring, cork and tray")
-  var game = Game()
-  expect game.respond(line).starts_with("Try it like this")
-  expect game == Game()
-}
-
-test "a swap that names only one thing moves nothing" {
-  expect changes_after(["swap cork with tray", "swap champagne cork"]) == [:swap(:cork, :tray)]
-}
+test "help lists keep and forget" { expect last_reply(["help"]).contains("\n  keep, forget  ") }
 
 test "a reset puts everything back, and can be undone" {
   three: List<Str> = ["turn cork", "nudge dog", "swap ring tray"]
@@ -72,42 +63,4 @@ test "every reply to resume opens with the story as a paragraph, and ticks as ma
     expect reply.starts_with("{story.tell(evening)}\n\n~ ")
     expect reply.contains("\n{reply.count("[*]")} of 5 stars\n")
   }
-}
-
-test "help lists keep and forget" { expect last_reply(["help"]).contains("\n  keep, forget  ") }
-
-test "people answer to their own names as they do to the game's" {
-  (line, as_before) = each(
-    ("examine Gaspard", "examine chef"),
-    ("x Mrs. Thrale", "x critic"),
-    ("Mr Sprague", "head waiter"),
-    ("go to Signor Bellini", "go to violinist"),
-    ("x Edwin Pell", "x edwin"),
-    ("x Miss Beatrice Lark", "x beatrice"),
-    ("x Augusta Lark", "x aunt"),
-    ("turn cork toward Colonel Bagshot", "turn cork toward colonel"),
-    ("nudge Pell back", "nudge edwin back"),
-    ("swap Monsieur Gaspard with Thrale", "swap chef with critic"),
-    ("swap Thrale Gaspard", "swap critic chef"),
-  )
-  expect last_reply([line]) == last_reply([as_before]) and after([line]) == after([as_before])
-}
-
-test "a name that fits both Miss Larks is refused, and changes nothing" {
-  name = each("Lark", "Miss Lark")
-  line = each(
-    "{name}",
-    "x {name}",
-    "go to {name}",
-    "turn {name}",
-    "turn tureen toward {name}",
-    "turn chef toward {name}",
-    "nudge {name} back",
-    "swap {name} with ring",
-    "swap ring with {name}",
-    "swap Edwin Lark",
-  )
-  var game = Game()
-  expect game.respond(line) == "That could mean Beatrice or Aunt Augusta. Be more particular."
-  expect game == Game()
 }
