@@ -24,6 +24,28 @@ test "a fourth adjustment is told to forget while the kept room has three, and o
   expect game.respond("nudge aunt") == "{lead} RESET."
 }
 
+test "a fourth adjustment is told to undo, even where one undo frees nothing" {
+  refusal =
+    "Three adjustments are all that you dare. UNDO the last, put one back by hand, or RESET."
+  var game = after([
+    "swap violin tray",
+    "turn colonel to tank",
+    "pull dog",
+    "resume",
+    "reset",
+    "nudge dog",
+    "nudge cork",
+    "nudge chef",
+    "recall 11",
+  ])
+  for _ in 0..2 {
+    expect game.respond("nudge aunt") == refusal
+    _ = game.respond("undo")
+  }
+
+  expect game.respond("nudge aunt").ends_with("(3 of 3 adjustments used.)")
+}
+
 test "whatever is kept, doing as a fourth adjustment is advised makes room, and forgets only if it must" {
   set_time_limit(120s)
   full = arranged([:nudge(:dog, :forward), :nudge(:bottle, :forward), :nudge(:chef, :forward)])

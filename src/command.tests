@@ -7,10 +7,6 @@ test parse {
   "walk to table 9"                   => :go(:place(:table_nine))
   "look at the lobster tank."         => :examine(:figure(:tank))
   "x CRÊPE"                           => :examine(:prop(:crepe))
-  "aunt augusta"                      => :examine(:figure(:aunt))
-  "aunt augusta lark"                 => :examine(:figure(:aunt))
-  "x Miss Beatrice"                   => :examine(:figure(:beatrice))
-  "x chef Gaspard"                    => :examine(:figure(:chef))
   "turn the Colonel's chair"          => :turn(:figure(:colonel), none)
   "turn cork towards the head waiter" => :turn(:prop(:cork), :figure(:head_waiter))
   "nudge dog"                         => :nudge(:figure(:dog), :forward)
@@ -36,9 +32,6 @@ test "a line that's only partly understood isn't guessed at" {
   expect parse("turn cork left") fails :usage(_)
   expect parse("swap ring") fails :usage(_)
   expect parse("nudge back") fails :usage(_)
-  expect parse("swap Mrs. Thrale") fails :usage(_)
-  expect parse("swap Miss Lark") fails :usage(_)
-  expect parse("turn Miss Lark Beatrice") fails :usage(_)
 }
 
 test "an ending is named by its number in digits, and by nothing else" {

@@ -14,6 +14,13 @@ fn understood(line: Str) -> Command? {
   parse(line) catch _ { return none }
 }
 
+test parse {
+  "aunt augusta"      => :examine(:figure(:aunt))
+  "aunt augusta lark" => :examine(:figure(:aunt))
+  "x Miss Beatrice"   => :examine(:figure(:beatrice))
+  "x chef Gaspard"    => :examine(:figure(:chef))
+}
+
 test "everything can be called by the name that the game gives it" {
   for figure in Figure.all {
     expect parse("x {figure.title}") == :examine(:figure(figure))

@@ -156,7 +156,11 @@ test "two games can save at the same moment" with scenarios {
 // Files that can't be used.
 
 test "a file that isn't a good diary is named and left alone" with scenarios {
-  contents = each("lemons\ncarpet tacks\n", `{"table_nine_diary":[[{"turn":["edwin","dog"]}]]}`)
+  contents = each(
+    "lemons\ncarpet tacks\n",
+    `{"table_nine_diary":[[{"turn":["edwin","dog"]}]]}`,
+    `{"table_nine_diary":[[],[{"turn":["gong","dog"]}]]}`,
+  )
   with_game(() => {
     write_file("shopping.txt", contents)
     refused = run_command("--diary shopping.txt", input: "resume\n")
@@ -210,6 +214,15 @@ test "a save that fails is reported, and tried again at the next resume" with sc
     type_in(process, "resume\nquit\n")
     expect process.wait_for_exit(1s) == 0 and process.terminal_output().count("wasn't saved") == 1
     expect diary_lists("11. Naval Manoeuvres (1 of 5 stars)")
+  })
+}
+
+test "there's one try at each resume, one on leaving, and no other" with scenarios {
+  with_game(() => {
+    run = run_command("--diary late/x", input: "resume\nhint\nresume now\nresume\nquit\n")
+    why = `"late/x": no such file or folder`
+    retry = "table-nine: the diary wasn't saved, and the next RESUME will try again: {why}"
+    expect run.exit_code == 0 and run.stderr == "{retry}\n{retry}\n{loss}{why}\n"
   })
 }
 

@@ -32,6 +32,14 @@ test "a tureen that hits something in midair comes to rest somewhere" {
     .contains("straight down at the head waiter, while the tureen lodges in the chandelier")
 }
 
+test "Beatrice puts on the ring, whether her hands or the tray receive it" {
+  unasked = "and has it on her finger and the answer out before anyone can ask"
+  expect told([:swap(:tureen, :ring), :turn(:violinist, :beatrice)])
+    .contains("takes it an inch above the carpet, {unasked}")
+  expect told([:swap(:tureen, :ring), :swap(:bouquet, :tray)])
+    .contains("which she sets down as if it had been ordered, {unasked}")
+}
+
 test "Beatrice doesn't put Edwin off when she's already engaged to him" {
   story = told([:swap(:ring, :lobster), :turn(:aunt, :beatrice)])
   expect story.contains("has it on her finger") and not story.contains("Not now, Edwin")

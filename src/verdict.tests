@@ -24,6 +24,12 @@ test "the endings that are one or two adjustments away" {
   expect judge([:nudge(:edwin, :forward), :swap(:ring, :lobster)]).1 == :odd_token
 }
 
+test "the ring that reaches Beatrice by accident" {
+  expect judge([:swap(:tureen, :ring), :swap(:bouquet, :tray)]) == (2, :ring_caught)
+  expect judge([:swap(:tureen, :ring), :turn(:violinist, :beatrice)]) == (2, :engaged)
+  expect judge([:swap(:ring, :bouquet), :turn(:bottle, :midair)]) == (2, :engaged)
+}
+
 test "the soup gets no credit for a Colonel who is wet from the aquarium" {
   expect judge([:swap(:chop, :crepe), :turn(:colonel, :tank), :turn(:critic, :colonel)]).1
     == :colonel_dunked
