@@ -11,7 +11,7 @@ pub type Nudge = back | untouched | forward
 
 pub type Adjustment = turn(Figure, toward: Figure) | nudge(Figure, Nudge) | swap(Prop, Prop)
 
-pub type Refusal = immovable | out_of_reach | not_moving | too_many
+pub type Refusal = immovable | out_of_reach(turned: Figure) | not_moving | too_many
 
 pub type Arrangement {
   aims: [Figure?; figure_count],
@@ -117,11 +117,16 @@ pub fn Arrangement.changes(self) -> List<Adjustment> {
   changes
 }
 
+// Why this figure can't be turned toward anything but its own aims.
+pub fn why_no_turn(figure: Figure) -> Refusal {
+  if figure.is_fixture() { :immovable } else { :out_of_reach(figure) }
+}
+
 // Why this adjustment can never be made, if it can't.
 pub fn Adjustment.refusal(self) -> Refusal? {
   match self {
-    :turn(figure, _) | :nudge(figure, _) if figure.aims().is_empty() => :immovable
-    :turn(figure, target) if not figure.aims().has(target) => :out_of_reach
+    :turn(figure, target) if not figure.aims().has(target) => why_no_turn(figure)
+    :nudge(figure, _) if figure.is_fixture() => :immovable
     :nudge(figure, :back) if figure.found_due() is none => :not_moving
     else => none
   }

@@ -7,7 +7,7 @@ expect Arrangement.as_found().load(:colonel) is none
 test "impossible adjustments are refused" {
   expect arranged([:turn(:tank, :gong)]) fails :immovable
   expect arranged([:nudge(:gong, :forward)]) fails :immovable
-  expect arranged([:turn(:edwin, :dog)]) fails :out_of_reach
+  expect arranged([:turn(:edwin, :dog)]) fails :out_of_reach(:edwin)
   expect arranged([:nudge(:chef, :back)]) fails :not_moving
 }
 

@@ -59,6 +59,9 @@ pub fn Figure.aims(self) -> List<Figure> {
   }
 }
 
+// The aquarium and the gong, which can't be moved.
+pub fn Figure.is_fixture(self) -> Bool { @aims().is_empty() }
+
 // When a figure that's found in motion will arrive, if it isn't nudged. The rest are still.
 pub table Figure.found_due(self) -> Tick? {
   :bottle  => 12

@@ -2,20 +2,20 @@
 part obedience
 
 import ./advice
-import ./arrangement { Adjustment, Arrangement, Nudge, Refusal, max_adjustments }
+import ./arrangement { Adjustment, Arrangement, Nudge, max_adjustments, why_no_turn }
 import ./cast { Figure, Prop }
-import ./command { Command, Confusion, Noun, parse }
+import ./command { Command, Noun, parse }
 import ./diary { Diary }
 import ./evening { Evening, play }
 import ./instructions
 import ./notebook { Notebook }
 import ./place { Direction, Place, place_of }
+import ./refusals { Objection, explain_confusion, explain_objection }
 import ./report
 import ./route { Step, is_one_step }
 import ./scenery
 import ./story
 import ./verdict { Ending }
-import ./wording { listed }
 
 pub type Game {
   pub readonly arrangement: Arrangement,
@@ -35,9 +35,6 @@ pub type Game {
   claim @arrangement.cost() <= 3
   claim every earlier in @past { earlier.cost() <= 3 }
   claim if @kept is some(room) { room.cost() <= 3 }
-
-// Why an adjustment wasn't made, in words for the player.
-type Objection { message: Text }
 
 pub fn Game.new(take diary: Diary = Diary()) -> Game {
   claim result.arrangement == Arrangement.as_found() and result.past.is_empty()
@@ -67,8 +64,7 @@ fn Game.visit(edit self, figure: Figure) -> Text {
 }
 
 fn Game.step(edit self, direction: Direction) -> Text {
-  @place =
-    @place.neighbor(direction) else return "That way is the wall, which was always like that."
+  @place = @place.neighbor(direction) else fail Objection.wall
   @look()
 }
 
@@ -87,24 +83,26 @@ fn Game.examine(edit self, noun: Noun) -> Text {
   }
 }
 
-fn Game.movable(self, noun: Noun) -> Figure {
-  figure = @figure_for(noun) else fail Objection { message: "That's not a small adjustment." }
-  if figure.aims().is_empty() { fail Objection { message: "It's much too heavy to move." } }
-  figure
+fn Game.movable(self, noun: Noun) -> Figure { @figure_for(noun) else fail Objection.not_a_thing }
+
+// This is none if the words pick out no figure. With no words, it's the next of the figure's aims.
+fn Game.target_for(self, figure: Figure, toward: Noun?) -> Figure? {
+  aims = figure.aims()
+  match toward {
+    none => {
+      facing = try @arrangement.aim(figure)
+      at = aims.find(facing) else panic("it faces one of its aims")
+      aims[(at + 1) % aims.size]
+    }
+    some(:place(place)) => {
+      there = aims.filter(aim => place_of(aim) == place)
+      if there.size > 1 { fail Objection.ambiguous_target(there) }
+      there.first()
+    }
+    some(named) => @figure_for(named)
+  }
 }
 
-// They're named in the cast's order.
-fn could_mean(figures: [Figure]) -> Text {
-  titles: List<Text> = Figure.all.filter(figure => figures.has(figure)).map(figure => figure.title)
-  "That could mean {listed(titles, "or")}. Be more particular."
-}
-
-fn out_of_reach(arrangement: Arrangement, figure: Figure) -> Objection {
-  choices = scenery.other_aims(arrangement, figure)
-  Objection { message: "That would be more than a small turn. You could try {choices}." }
-}
-
-// With no target, this is the next of the figure's aims.
 fn Game.plan_turn(self, noun: Noun, toward: Noun?) -> Adjustment {
   claim if succeeds { asks_for(:turn(noun, toward), @arrangement, result) }
   claim every adjustment: Adjustment {
@@ -114,23 +112,7 @@ fn Game.plan_turn(self, noun: Noun, toward: Noun?) -> Adjustment {
   }
 
   figure = @movable(noun)
-  aims = figure.aims()
-  target = match toward {
-    none => {
-      at = aims.find_where(aim => aim == @arrangement.aim(figure))
-        else panic("it faces one of its aims")
-      aims[(at + 1) % aims.size]
-    }
-    some(:place(place)) => {
-      there = aims.filter(aim => place_of(aim) == place)
-      if there.size > 1 { fail Objection { message: could_mean(there) } }
-      [only] = there else fail out_of_reach(@arrangement, figure)
-      only
-    }
-    some(named) => @figure_for(named) else fail out_of_reach(@arrangement, figure)
-  }
-
-  if not aims.has(target) { fail out_of_reach(@arrangement, figure) }
+  target = @target_for(figure, toward) else fail Objection.against_the_rules(why_no_turn(figure))
   :turn(figure, target)
 }
 
@@ -145,10 +127,7 @@ fn Game.plan_nudge(self, noun: Noun, push: Nudge) -> Adjustment {
 
   figure = @movable(noun)
   current = @arrangement.nudge(figure)
-  if current == push {
-    fail Objection { message: "Any further and it would be a shove." }
-  }
-
+  if current == push { fail Objection.already_nudged }
   :nudge(figure, if current == :untouched { push } else { :untouched })
 }
 
@@ -159,25 +138,7 @@ fn Game.swappable(self, noun: Noun) -> Prop {
 
   if noun is :prop(prop) { return prop }
   if noun is :figure(figure) and @arrangement.load(figure) is some(prop) { return prop }
-  choices = listed(Prop.all.map(prop => prop.title))
-  fail Objection { message: "You can only swap what you can carry: {choices}." }
-}
-
-fn objection_to(refusal: Refusal, reset_to: Arrangement) -> Text {
-  match refusal {
-    :immovable => "It's much too heavy to move."
-    :out_of_reach => "That would be more than a small turn."
-    :not_moving => "That isn't going anywhere yet, so there's nothing to hold back."
-    :too_many => {
-      way_out = if reset_to.changes().size < max_adjustments {
-        "RESET"
-      } else {
-        "FORGET and then RESET"
-      }
-
-      "Three adjustments are all that you dare. UNDO the last, put one back by hand, or {way_out}."
-    }
-  }
+  fail Objection.not_portable
 }
 
 fn Game.rearrange(edit self, next: Arrangement) {
@@ -203,10 +164,10 @@ fn Game.adjust(edit self, adjustment: Adjustment) -> Text {
   }
 
   next = @arrangement.adjusted(adjustment) catch refusal {
-    fail Objection { message: objection_to(refusal, @reset_to()) }
+    fail Objection.against_the_rules(refusal)
   }
 
-  if next == @arrangement { fail Objection { message: "That's how it is already." } }
+  if next == @arrangement { fail Objection.no_change }
   (deed, moved): (Text, List<Figure>) = match adjustment {
     :turn(figure, _) => ("You apply two fingers, as if straightening a fork.", [figure])
     :nudge(figure, _) => ("You give it the merest touch of the elbow.", [figure])
@@ -221,7 +182,7 @@ fn Game.adjust(edit self, adjustment: Adjustment) -> Text {
 }
 
 fn Game.undo(edit self) -> Text {
-  @arrangement = @past.pop() else return "There's nothing to take back."
+  @arrangement = @past.pop() else fail Objection.nothing_to_undo
   "You think better of it. {tally(@arrangement)}"
 }
 
@@ -240,13 +201,13 @@ fn Game.keep(edit self) -> Text {
 }
 
 fn Game.forget(edit self) -> Text {
-  if @kept is none { return "You aren't keeping anything." }
+  if @kept is none { fail Objection.nothing_to_forget }
   @kept = none
   "You let it go. RESET will put everything back as you found it."
 }
 
 fn Game.recall(edit self, wanted: Ending) -> Text {
-  entry = @diary.entry(wanted) else return "You haven't seen that ending yet."
+  entry = @diary.entry(wanted) else fail Objection.unseen_ending
   if @arrangement != entry { @rearrange(entry) }
   "You put everything as it was for \"{wanted.title}\". {tally(@arrangement)}"
 }
@@ -309,17 +270,6 @@ fn Game.obey(edit self, command: Command) -> Text {
   }
 }
 
-fn explain(confusion: Confusion) -> Text {
-  match confusion {
-    :blank => "No time passes."
-    :unknown_verb => "That's not among your duties. HELP lists them."
-    :unknown_noun => "You don't see that here. LOOK or MAP will show you what matters."
-    :unknown_ending => "Give an ending's number, from 1 to {Ending.all.size}."
-    :usage(example) => "Try it like this: {example}."
-    :ambiguous(figures) => could_mean(figures)
-  }
-}
-
 pub fn Game.respond(edit self, line: Str) -> Text {
   claim if parse(line) returns command { moves_only_as_told(old self, command, self) }
   claim if parse(line) returns command { grants_what_is_allowed(old self, command, self) }
@@ -333,6 +283,6 @@ pub fn Game.respond(edit self, line: Str) -> Text {
     result == account(old @arrangement, play(old @arrangement))
   }
 
-  command = parse(line) catch confusion { return explain(confusion) }
-  @obey(command) catch objection { objection.message }
+  command = parse(line) catch confusion { return explain_confusion(confusion) }
+  @obey(command) catch objection { explain_objection(objection, @arrangement, @reset_to()) }
 }

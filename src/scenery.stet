@@ -4,7 +4,7 @@ import ./arrangement { Arrangement }
 import ./cast { Figure, Prop }
 import ./flight { Cargo, Flight, heading, reflex }
 import ./place { Direction, Place }
-import ./wording { capitalized, cargo_title, listed, pronouns, seconds }
+import ./wording { capitalized, cargo_title, listed, pronouns, seconds, too_heavy }
 
 table setting(place: Place) -> Str {
   :alcove       => "A cool green corner, where the management keeps the things that must on no account be knocked over."
@@ -107,7 +107,7 @@ pub fn other_aims(arrangement: Arrangement, figure: Figure) -> Text {
 }
 
 fn prospects(arrangement: Arrangement, figure: Figure) -> Text {
-  var text = forecast(arrangement, figure) else return "It's much too heavy to move."
+  var text = forecast(arrangement, figure) else return too_heavy
   if figure == :edwin and reflex(arrangement, figure) is some(fumble) {
     text += " If Edwin is startled while he's offering it, it will go over his shoulder at {fumble.target.title}."
   }

@@ -1,7 +1,10 @@
-// The words that the story and the descriptions share.
+// The words that several kinds of reply share: pronouns, titles, times, lists and one refusal.
 import ./arrangement { Arrangement }
 import ./cast { Figure, Tick }
 import ./flight { Cargo }
+
+// This is said of a fixture that's examined, as well as of one that the waiter tries to move.
+pub const too_heavy = "It's much too heavy to move."
 
 pub data Pronouns { they: Str, them: Str, their: Str }
 
