@@ -2,14 +2,15 @@
 part obedience
 
 import ./advice
-import ./arrangement { Adjustment, Arrangement, Nudge, max_adjustments, why_no_turn }
-import ./cast { Figure, Prop }
+import ./arrangement { Adjustment, Arrangement, max_adjustments }
+import ./cast { Figure }
 import ./command { Command, Noun, parse }
 import ./diary { Diary }
 import ./evening { Evening, play }
 import ./instructions
 import ./notebook { Notebook }
 import ./place { Direction, Place, place_of }
+import ./planning { asks_for, figure_for, plan_nudge, plan_swap, plan_turn }
 import ./refusals { Objection, explain_confusion, explain_objection }
 import ./report
 import ./route { Step, is_one_step }
@@ -47,14 +48,6 @@ pub fn Game.introduction(self) -> Text { "{instructions.opening}\n\n{@look()}" }
 
 fn Game.look(self) -> Text { scenery.describe_place(@arrangement, @place) }
 
-fn Game.figure_for(self, noun: Noun) -> Figure? {
-  match noun {
-    :figure(figure) => figure
-    :prop(prop) => @arrangement.holder(prop)
-    :place(_) | :waiter => none
-  }
-}
-
 // Walks up to a figure and notes it. Returns a line about the walk, unless he was there already.
 fn Game.visit(edit self, figure: Figure) -> Text {
   @notebook.note(figure)
@@ -70,7 +63,7 @@ fn Game.step(edit self, direction: Direction) -> Text {
 
 fn Game.go(edit self, noun: Noun) -> Text {
   if noun is :place(place) { @place = place }
-  if @figure_for(noun) is some(figure) { @place = place_of(figure) }
+  if figure_for(@arrangement, noun) is some(figure) { @place = place_of(figure) }
   @look()
 }
 
@@ -81,64 +74,6 @@ fn Game.examine(edit self, noun: Noun) -> Text {
     :place(_) => @go(noun)
     :waiter => "The junior waiter, three weeks in the job. When time resumes you'll be face down in the aisle, and no use to anyone."
   }
-}
-
-fn Game.movable(self, noun: Noun) -> Figure { @figure_for(noun) else fail Objection.not_a_thing }
-
-// This is none if the words pick out no figure. With no words, it's the next of the figure's aims.
-fn Game.target_for(self, figure: Figure, toward: Noun?) -> Figure? {
-  aims = figure.aims()
-  match toward {
-    none => {
-      facing = try @arrangement.aim(figure)
-      at = aims.find(facing) else panic("it faces one of its aims")
-      aims[(at + 1) % aims.size]
-    }
-    some(:place(place)) => {
-      there = aims.filter(aim => place_of(aim) == place)
-      if there.size > 1 { fail Objection.ambiguous_target(there) }
-      there.first()
-    }
-    some(named) => @figure_for(named)
-  }
-}
-
-fn Game.plan_turn(self, noun: Noun, toward: Noun?) -> Adjustment {
-  claim if succeeds { asks_for(:turn(noun, toward), @arrangement, result) }
-  claim every adjustment: Adjustment {
-    if asks_for(:turn(noun, toward), @arrangement, adjustment) and adjustment.is_possible() {
-      succeeds and result == adjustment
-    }
-  }
-
-  figure = @movable(noun)
-  target = @target_for(figure, toward) else fail Objection.against_the_rules(why_no_turn(figure))
-  :turn(figure, target)
-}
-
-// A nudge one way cancels a nudge the other way.
-fn Game.plan_nudge(self, noun: Noun, push: Nudge) -> Adjustment {
-  claim if succeeds { asks_for(:nudge(noun, push), @arrangement, result) }
-  claim every adjustment: Adjustment {
-    if asks_for(:nudge(noun, push), @arrangement, adjustment) and adjustment.is_possible() {
-      succeeds and result == adjustment
-    }
-  }
-
-  figure = @movable(noun)
-  current = @arrangement.nudge(figure)
-  if current == push { fail Objection.already_nudged }
-  :nudge(figure, if current == :untouched { push } else { :untouched })
-}
-
-fn Game.swappable(self, noun: Noun) -> Prop {
-  claim every prop: Prop {
-    names_prop(noun, @arrangement, prop) == (succeeds and result == prop)
-  }
-
-  if noun is :prop(prop) { return prop }
-  if noun is :figure(figure) and @arrangement.load(figure) is some(prop) { return prop }
-  fail Objection.not_portable
 }
 
 fn Game.rearrange(edit self, next: Arrangement) {
@@ -248,9 +183,9 @@ fn Game.obey(edit self, command: Command) -> Text {
     :step(direction) => @step(direction)
     :go(noun) => @go(noun)
     :examine(noun) => @examine(noun)
-    :turn(noun, toward) => @adjust(@plan_turn(noun, toward))
-    :nudge(noun, push) => @adjust(@plan_nudge(noun, push))
-    :swap(one, other) => @adjust(:swap(@swappable(one), @swappable(other)))
+    :turn(noun, toward) => @adjust(plan_turn(@arrangement, noun, toward))
+    :nudge(noun, push) => @adjust(plan_nudge(@arrangement, noun, push))
+    :swap(one, other) => @adjust(plan_swap(@arrangement, one, other))
     :undo => @undo()
     :reset => @reset()
     :keep => @keep()
