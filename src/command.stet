@@ -1,11 +1,10 @@
 // Reads a line that the player typed.
 import unicode
 import ./arrangement { Nudge }
-import ./cast { Figure, Prop }
-import ./place { Direction, Place }
+import ./cast { Figure }
+import ./names { Noun, meanings, starts_with_a_name }
+import ./place { Direction }
 import ./verdict { Ending }
-
-pub type Noun = figure(Figure) | prop(Prop) | place(Place) | waiter
 
 pub type Command =
   | look
@@ -41,43 +40,6 @@ pub type Confusion =
 
 const punctuation = ascii_set(".,!;")
 
-table noun_for(word: Str) -> Noun? {
-  "tureen" or "soup"                           => :prop(:tureen)
-  "cork"                                       => :prop(:cork)
-  "ring"                                       => :prop(:ring)
-  "bouquet" or "roses" or "flowers"            => :prop(:bouquet)
-  "lobster"                                    => :prop(:lobster)
-  "chop" or "lamb"                             => :prop(:chop)
-  "violin" or "fiddle"                         => :prop(:violin)
-  "crêpe" or "crepe" or "pancake" or "suzette" => :prop(:crepe)
-  "tray"                                       => :prop(:tray)
-  "air" or "midair"                            => :figure(:midair)
-  "bottle" or "champagne"                      => :figure(:bottle)
-  "edwin" or "suitor" or "pell"                => :figure(:edwin)
-  "beatrice"                                   => :figure(:beatrice)
-  "aunt" or "augusta"                          => :figure(:aunt)
-  "colonel" or "colonel's" or "chair" or "bagshot" => :figure(:colonel)
-  "critic" or "thrale"                         => :figure(:critic)
-  "violinist" or "musician" or "bellini"       => :figure(:violinist)
-  "chef" or "cook" or "gaspard"                => :figure(:chef)
-  "head" or "waiter" or "headwaiter" or "sprague" => :figure(:head_waiter)
-  "dog" or "pekingese" or "peke" or "bismarck" => :figure(:dog)
-  "trolley" or "cake"                          => :figure(:trolley)
-  "aquarium" or "tank"                         => :figure(:tank)
-  "gong"                                       => :figure(:gong)
-  "alcove"                                     => :place(:alcove)
-  "bandstand"                                  => :place(:bandstand)
-  "four" or "4"                                => :place(:table_four)
-  "six" or "6"                                 => :place(:table_six)
-  "nine" or "9"                                => :place(:table_nine)
-  "two" or "2"                                 => :place(:table_two)
-  "kitchen" or "door"                          => :place(:kitchen_door)
-  "aisle"                                      => :place(:aisle)
-  "bar"                                        => :place(:bar)
-  "me" or "myself" or "self"                   => :waiter
-  else                                         => none
-}
-
 table direction_for(word: Str) -> Direction? {
   "north" or "n" => :north
   "east" or "e"  => :east
@@ -88,46 +50,17 @@ table direction_for(word: Str) -> Direction? {
 
 fn is_filler(word: Str) -> Bool { word is "the" | "a" | "table" | "dinner" | "please" }
 
-// The names whose words, one by one, would mean different things.
-table compound_for(name: Str) -> Noun? {
-  "air above aisle"                     => :figure(:midair)
-  "lobster tank"                        => :figure(:tank)
-  "champagne cork"                      => :prop(:cork)
-  "beatrice lark"                       => :figure(:beatrice)
-  "augusta lark" or "aunt augusta lark" => :figure(:aunt)
-  else                                  => none
-}
-
-// The titles that name nobody by themselves.
-table title_before(name: Str) -> Str? {
-  "beatrice" or "augusta" or "lark" => "miss"
-  "thrale"                          => "mrs"
-  "bellini"                         => "signor"
-  "gaspard"                         => "monsieur"
-  "sprague"                         => "mr"
-  else                              => none
-}
-
-fn without_title(words: [Text]) -> [Text] {
-  if words is [title, name, ..] and title_before(name) == title { words[1..] } else { words }
-}
-
-// The one thing that these words name. In "lamb chop", both mean the same thing.
+// The one thing that these words name, if they name any.
 fn named_by(words: [Text]) -> Noun? {
-  if compound_for(words.join(" ")) is some(noun) { return noun }
-  first = noun_for(try words.first())
-  if words.all(word => noun_for(word) == first) { first } else { none }
+  nouns = meanings(words)
+  if nouns.size <= 1 { return nouns.first() }
+  fail Confusion.ambiguous(Figure.all.filter(figure => nouns.has(:figure(figure))))
 }
 
-fn parse_noun(typed: [Text], example: Str) -> Noun {
-  words = without_title(typed)
+fn parse_noun(words: [Text], example: Str) -> Noun {
   if named_by(words) is some(noun) { return noun }
-  if words is ["lark"] { fail Confusion.ambiguous([:beatrice, :aunt]) }
-  if words.first() is some(word) and word != "lark" and noun_for(word) is none {
-    fail Confusion.unknown_noun
-  }
-
-  fail Confusion.usage(example)
+  if words.is_empty() or starts_with_a_name(words) { fail Confusion.usage(example) }
+  fail Confusion.unknown_noun
 }
 
 fn without_leading(words: [Text], word: Str) -> [Text] {
@@ -164,8 +97,8 @@ fn parse_swap(words: [Text]) -> Command {
     return :swap(parse_noun(words[..at], example), parse_noun(words[at + 1..], example))
   }
 
-  is_one_name = named_by(words) is not none or without_title(words) != words
-  if words.size != 2 or is_one_name { fail Confusion.usage(example) }
+  // With nothing between them, it takes two words that aren't one name, as "lamb chop" is.
+  if words.size != 2 or not meanings(words).is_empty() { fail Confusion.usage(example) }
   :swap(parse_noun(words[..1], example), parse_noun(words[1..], example))
 }
 
@@ -219,8 +152,6 @@ pub fn parse(line: Str) -> Command {
     _ if rest.is_empty() and direction_for(verb) is some(direction) => :step(direction)
 
     // A name by itself is examined.
-    else => :examine(parse_noun(words, "") catch confusion {
-      fail if confusion is :ambiguous(_) { confusion } else { Confusion.unknown_verb }
-    })
+    else => :examine(named_by(words) else fail Confusion.unknown_verb)
   }
 }

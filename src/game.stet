@@ -4,10 +4,11 @@ part obedience
 import ./advice
 import ./arrangement { Adjustment, Arrangement, max_adjustments }
 import ./cast { Figure }
-import ./command { Command, Noun, parse }
+import ./command { Command, parse }
 import ./diary { Diary }
 import ./evening { Evening, play }
 import ./instructions
+import ./names { Noun }
 import ./notebook { Notebook }
 import ./place { Direction, Place, place_of }
 import ./planning { asks_for, figure_for, plan_nudge, plan_swap, plan_turn }

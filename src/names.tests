@@ -1,11 +1,9 @@
 // What each person, thing and place answers to, in every command that takes a name.
 import server/scenarios
 import ./arrangement { Arrangement }
-import ./cast { Figure, Prop }
-import ./command { Command, Noun, parse }
+import ./command { Command, parse }
 import ./game { Game }
 import ./helpers { after, changes_after, last_reply }
-import ./place { Place }
 import ./scenery { describe_figure }
 import ./transcript { check_transcript }
 import ./wording { capitalized }
@@ -172,7 +170,7 @@ test "a wrong title is unknown, and a name with too much after it is shown an ex
 }
 
 // Each thing under the name that the game gives it, and some under the other names that it knows.
-fn names() -> List<(Text, Noun)> {
+fn sample_names() -> List<(Text, Noun)> {
   var names: List<(Text, Noun)> = [
     ("the lobster tank", :figure(:tank)),
     ("the champagne cork", :prop(:cork)),
@@ -193,9 +191,9 @@ fn names() -> List<(Text, Noun)> {
 }
 
 test "a command that's understood is about the things that it names, each in its place" {
-  for (first, one) in names() {
+  for (first, one) in sample_names() {
     expect understood("swap {first}") is none
-    for (second, other) in names() {
+    for (second, other) in sample_names() {
       expect parse("turn {first} toward {second}") == :turn(one, other)
       expect parse("swap {first} with {second}") == :swap(one, other)
       if one == other { continue }

@@ -4,7 +4,8 @@ part asking
 
 import ./arrangement { Adjustment, Arrangement, Nudge, why_no_turn }
 import ./cast { Figure, Prop }
-import ./command { Command, Noun }
+import ./command { Command }
+import ./names { Noun }
 import ./place { place_of }
 import ./refusals { Objection }
 
