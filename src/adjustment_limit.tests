@@ -15,13 +15,13 @@ test "a fourth adjustment waits until one is undone or put back, even if the thr
 test "a fourth adjustment is told to forget while the kept room has three, and only then" {
   lead = "Three adjustments are all that you dare. UNDO the last, put one back by hand, or"
   var game = after(["nudge dog", "nudge cork", "keep", "nudge chef"])
-  expect game.respond("nudge aunt") == "{lead} RESET."
+  expect game.respond("nudge aunt").text == "{lead} RESET."
   _ = game.respond("keep")
-  expect game.respond("nudge aunt") == "{lead} FORGET and then RESET."
+  expect game.respond("nudge aunt").text == "{lead} FORGET and then RESET."
   for line in ["undo", "nudge critic"] { _ = game.respond(line) }
-  expect game.respond("nudge aunt") == "{lead} FORGET and then RESET."
+  expect game.respond("nudge aunt").text == "{lead} FORGET and then RESET."
   _ = game.respond("forget")
-  expect game.respond("nudge aunt") == "{lead} RESET."
+  expect game.respond("nudge aunt").text == "{lead} RESET."
 }
 
 test "a fourth adjustment is told to undo, even where one undo frees nothing" {
@@ -39,11 +39,11 @@ test "a fourth adjustment is told to undo, even where one undo frees nothing" {
     "recall 11",
   ])
   for _ in 0..2 {
-    expect game.respond("nudge aunt") == refusal
+    expect game.respond("nudge aunt").text == refusal
     _ = game.respond("undo")
   }
 
-  expect game.respond("nudge aunt").ends_with("(3 of 3 adjustments used.)")
+  expect game.respond("nudge aunt").text.ends_with("(3 of 3 adjustments used.)")
 }
 
 test "whatever is kept, doing as a fourth adjustment is advised makes room, and forgets only if it must" {
@@ -54,9 +54,10 @@ test "whatever is kept, doing as a fourth adjustment is advised makes room, and 
     var only_reset = copy game
     _ = only_reset.respond("reset")
 
-    advice = game.respond("turn aunt").cut_text("by hand, or ").1 else panic("it wasn't refused")
+    advice =
+      game.respond("turn aunt").text.cut_text("by hand, or ").1 else panic("it wasn't refused")
     for line in advice.split_text(" and then ") { _ = game.respond(line) }
-    expect game.respond("turn aunt").ends_with("adjustments used.)")
+    expect game.respond("turn aunt").text.ends_with("adjustments used.)")
     has_forgotten = game != with_kept_room(game, kept)
     expect has_forgotten == (only_reset.arrangement.changes().size == 3)
   }

@@ -147,12 +147,13 @@ test "typing what the spoilers say counts down to the ending" (
   ask = "spoil {Int(wanted) + 1}"
   told = shortest_route(game.arrangement, kept else found, wanted)?.length else 0
   for left in reverse 1..=told {
-    (promise, some(command)) = game.respond(ask).cut_text("\nTry: ") else panic("no step is given")
+    (promise, some(command)) =
+      game.respond(ask).text.cut_text("\nTry: ") else panic("no step is given")
     expect promise.contains(" is {left} step")
     expect command != "forget"
-    expect game.respond(command).ends_with("adjustments used.)")
+    expect game.respond(command).text.ends_with("adjustments used.)")
   }
 
-  expect game.respond(ask).starts_with("The room is set")
-  expect game.respond("resume").contains("~ {wanted.title} ~")
+  expect game.respond(ask).text.starts_with("The room is set")
+  expect game.respond("resume").text.contains("~ {wanted.title} ~")
 }

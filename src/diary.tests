@@ -160,17 +160,17 @@ test "each ending lists the best stars that it has had, and recalling it gives t
   var game = Game(), best = Map<Ending, Int>()
   for adjustments in evenings {
     game = with_room(game, attempted(adjustments))
-    reply = game.respond("resume")
+    reply = game.respond("resume").text
     for each in Ending.all.filter(each => reply.contains("~ {each.title} ~")) {
       best[each] = max(best.get(each) else 0, reply.count("[*]"))
     }
   }
 
-  listing = game.respond("endings")
+  listing = game.respond("endings").text
   for each, star_count in best {
     expect listing.contains(" {Int(each) + 1}. {each.title} ({star_count} of 5 stars)")
     _ = game.respond("recall {Int(each) + 1}")
-    reply = game.respond("resume")
+    reply = game.respond("resume").text
     expect reply.contains("~ {each.title} ~") and reply.count("[*]") == star_count
   }
 }

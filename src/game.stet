@@ -22,7 +22,6 @@ import ./verdict { Ending }
 pub type Game {
   pub readonly arrangement: Arrangement,
   pub readonly is_over: Bool = false,
-  pub readonly times_resumed: Int = 0,
   place: Place = :aisle,
 
   // The arrangements that undo goes back to, oldest first.
@@ -37,6 +36,13 @@ pub type Game {
   claim @arrangement.cost() <= 3
   claim every earlier in @past { earlier.cost() <= 3 }
   claim if @kept is some(room) { room.cost() <= 3 }
+
+pub data Reply {
+  text: Text,
+
+  // It answers a `resume`, which is when the diary is saved, or a failed save is tried again.
+  tells_an_evening: Bool = false,
+}
 
 pub fn Game.new(take diary: Diary = Diary()) -> Game {
   claim result.arrangement == Arrangement.as_found() and result.past.is_empty()
@@ -159,7 +165,6 @@ fn account(arrangement: Arrangement, evening: Evening) -> Text uses nothing {
 
 fn Game.resume(edit self) -> Text {
   @place = :aisle
-  @times_resumed += 1
   @diary.enter(@arrangement)
   account(@arrangement, play(@arrangement))
 }
@@ -206,19 +211,20 @@ fn Game.obey(edit self, command: Command) -> Text {
   }
 }
 
-pub fn Game.respond(edit self, line: Str) -> Text {
+pub fn Game.respond(edit self, line: Str) -> Reply {
   claim if parse(line) returns command { moves_only_as_told(old self, command, self) }
   claim if parse(line) returns command { grants_what_is_allowed(old self, command, self) }
   claim if parse(line) returns command { keeps_the_diary(old self, command, self) }
   claim if parse(line) returns command { keeps_only_as_told(old self, command, self) }
-  claim if parse(line) returns command { is_fair_advice(old self, command, result) }
+  claim if parse(line) returns command { is_fair_advice(old self, command, result.text) }
   claim if parse(line) fails _ { identical(self, old self) }
 
   // Every word of the reply to `resume` depends on the arrangement alone.
   claim if parse(line) returns :resume {
-    result == account(old @arrangement, play(old @arrangement))
+    result.text == account(old @arrangement, play(old @arrangement))
   }
 
-  command = parse(line) catch confusion { return explain_confusion(confusion) }
-  @obey(command) catch objection { explain_objection(objection, @arrangement, @reset_to()) }
+  command = parse(line) catch confusion { return Reply { text: explain_confusion(confusion) } }
+  text = @obey(command) catch objection { explain_objection(objection, @arrangement, @reset_to()) }
+  Reply { text, tells_an_evening: command == :resume }
 }

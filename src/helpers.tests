@@ -64,7 +64,7 @@ pub fn after(lines: [Str]) -> Game {
 
 pub fn last_reply(lines: [Str]) -> Text {
   var game = after(lines[..lines.size - 1])
-  game.respond(lines[lines.size - 1])
+  game.respond(lines[lines.size - 1]).text
 }
 
 pub fn changes_after(lines: [Str]) -> List<Adjustment> { after(lines).arrangement.changes() }

@@ -4,10 +4,10 @@ import io
 import unicode/wrapping
 import ./diary { Diary }
 import ./diary_file
-import ./game { Game }
+import ./game { Game, Reply }
+import ./saving { Saver, lost_warning, retry_warning }
 
 const line_width = 78
-const lost_warning = "table-nine: the diary still wasn't saved, so its newest entries are lost: "
 
 // No file is read whole without a limit of 1,000,000 bytes. `read_line` is for the commands.
 claim before io.read(_, max_bytes) { max_bytes <= 1_000_000 }
@@ -39,19 +39,10 @@ fn show(reply: Str) {
   Console.print("")
 }
 
-fn try_to_save(path: Path, diary: Diary) -> Bool {
-  diary_file.save(path, diary) catch e {
-    io.print_error("table-nine: the diary wasn't saved, and the next RESUME will try again: {e}")
-    return false
-  }
-
-  true
-}
-
-fn save_before_leaving(diary_path: Path?, diary: Diary, saved: Diary) {
-  if diary_path is some(path) and diary != saved {
-    diary_file.save(path, diary) catch e { io.print_error("{lost_warning}{e}") }
-  }
+// This is none at the end of the input.
+fn ask(edit input: io.Reader, has_prompt: Bool) -> Text? {
+  if has_prompt { io.write_stdout("> ") }
+  (try input.read_line()).utf8_lossy()
 }
 
 spec fn is_on_file(diary: Diary) -> Bool {
@@ -59,7 +50,7 @@ spec fn is_on_file(diary: Diary) -> Bool {
     or any diary_file.save(_, saved) returned _ { diary == saved }
 }
 
-fn play(diary_path: Path?) {
+fn run_session(diary_path: Path?) {
   // However it ends, the diary is as it was loaded or saved, or the player is told of the loss.
   claim diary_path is none
     or Game.respond never called
@@ -67,39 +58,33 @@ fn play(diary_path: Path?) {
     or any io.print_error(message) returned _ { message.starts_with(lost_warning) }
 
   has_prompt = Terminal.is_terminal(:input) and Terminal.is_terminal(:output)
-  var saved = if diary_path is some(path) { diary_file.load(path) } else { Diary() }
-  var game = Game(saved), input = io.stdin()
-  var reply = game.introduction()
+  var saver = Saver.open(diary_path)
+  var game = Game(saver.saved), input = io.stdin()
+  var reply = Reply { text: game.introduction() }
   while not game.is_over {
-    invariant diary_path is none or is_on_file(saved)
+    invariant diary_path is none or (saver.path is not none and is_on_file(saver.saved))
     invariant if last Game.respond(played, _) returned _ { identical(played.diary, game.diary) }
 
-    show(reply)
-    typed = {
-      if has_prompt { io.write_stdout("> ") }
-      input.read_line()
-    } catch e {
-      save_before_leaving(diary_path, game.diary, saved)
+    show(reply.text)
+    typed = ask(edit input, has_prompt) catch e {
+      saver.save(game.diary, lost_warning)
       fail e
     }
 
     line = typed else break
-    times_resumed = game.times_resumed
-    reply = game.respond(line.utf8_lossy())
+    reply = game.respond(line)
 
-    // The save comes before the reply, so an evening that the player has read is already kept.
-    if diary_path is some(path) and game.times_resumed > times_resumed and game.diary != saved {
-      if try_to_save(path, game.diary) { saved = game.diary }
-    }
+    // The save comes before the reply, so an evening that the player has read is already saved.
+    if reply.tells_an_evening { saver.save(game.diary, retry_warning) }
   }
 
   // This comes before the farewell, since printing to a closed pipe ends the program.
-  save_before_leaving(diary_path, game.diary, saved)
-  if game.is_over { show(reply) }
+  saver.save(game.diary, lost_warning)
+  if game.is_over { show(reply.text) }
 }
 
 fn main() -> u8 {
   options = cli.read<Options>("table-nine") catch e { return cli.report(e) }
-  play(options.diary?.path()) catch e { return io.report(1, "table-nine: {e}") }
+  run_session(options.diary?.path()) catch e { return io.report(1, "table-nine: {e}") }
   0
 }

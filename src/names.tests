@@ -118,7 +118,7 @@ test "a name that fits both Miss Larks is refused, and changes nothing" {
     "swap Edwin Lark",
   )
   var game = Game()
-  expect game.respond(line) == "That could mean Beatrice or Aunt Augusta. Be more particular."
+  expect game.respond(line).text == "That could mean Beatrice or Aunt Augusta. Be more particular."
   expect game == Game()
 }
 
@@ -126,7 +126,7 @@ test "a missing word doesn't get the wrong thing moved" {
   line =
     each("turn cork colonel", "turn tureen critic", "nudge dog, cork", "swap ring, cork and tray")
   var game = Game()
-  expect game.respond(line).starts_with("Try it like this")
+  expect game.respond(line).text.starts_with("Try it like this")
   expect game == Game()
 }
 

@@ -34,12 +34,12 @@ test "a turn toward a place is answered by what the turns toward each one there 
         var replies = List<(Text, Text)>()
         for target in place.figures() {
           var game = copy start
-          reply = game.respond("turn {figure.title} toward {target.title}")
+          reply = game.respond("turn {figure.title} toward {target.title}").text
           if not reply.contains("more than a small turn") { replies.push((target.title, reply)) }
         }
 
         var game = copy start
-        reply = game.respond("turn {figure.title} toward {place.title}")
+        reply = game.respond("turn {figure.title} toward {place.title}").text
         match replies {
           [] => expect reply.starts_with("That would be more than a small turn. You could try ")
           [(_, only)] => expect reply == only

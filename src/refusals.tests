@@ -5,7 +5,7 @@ import ./helpers { after }
 
 fn check_refused(take game: Game, line: Str, reason: Str) {
   before = copy game
-  expect game.respond(line) == reason
+  expect game.respond(line).text == reason
   expect game == before
 }
 
