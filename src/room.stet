@@ -213,9 +213,39 @@ fn Room.strike(edit self, person: Figure, prop: Prop) -> List<Incident> {
   [:struck]
 }
 
+// Whoever is hit is startled too.
+fn Room.hit(edit self, person: Figure, prop: Prop, now: Tick, pending: [Flight]) -> List<Incident> {
+  proved require are_sound(pending)
+  claim is_orderly(old self, person, now, pending, result, self)
+  claim conserves(old self, :thrown(prop), result, self)
+
+  blow = @strike(person, prop)
+  blow + @startle(person, now, pending)
+}
+
 fn Room.engage(edit self, person: Figure, token: Prop) {
   @engaged_to.push_unique(person)
   @kept.push((person, token))
+}
+
+// The two ways for a thing to reach someone safely.
+type Catch = in_hand | on_tray
+
+// Beatrice doesn't wait to be asked. If the ring reaches her safely, she puts it on and is engaged.
+fn Room.take_safely(edit self, person: Figure, prop: Prop, how: Catch) -> List<Incident> {
+  proved require person.is_person and @held_by(person) is none
+
+  if person == :beatrice and prop == :ring {
+    @engage(person, prop)
+    return [:ring_put_on]
+  }
+
+  match how {
+    :in_hand => @hands.push((person, prop))
+    :on_tray => @kept.push((person, prop))
+  }
+
+  []
 }
 
 // Empty hands catch a thing, the tray receives it and the violin bats it on. Anyone else is hit.
@@ -236,37 +266,21 @@ fn Room.reach_person(
   }
 
   // Someone who's on fire is too busy to do anything about it.
-  if @marks.has((person, :alight)) {
-    blow = @strike(person, prop)
-    return blow + @startle(person, now, pending)
-  }
+  if @marks.has((person, :alight)) { return @hit(person, prop, now, pending) }
 
-  // Beatrice doesn't wait to be asked.
-  is_proposal = person == :beatrice and prop == :ring
   match @held_by(person) {
-    none if is_proposal => {
-      @engage(person, prop)
-      [:caught, :ring_put_on]
-    }
-    none => {
-      @hands.push((person, prop))
-      [:caught]
-    }
+    none => [Incident.caught] + @take_safely(person, prop, :in_hand)
     some(:tray) => {
       @empty_hands(person)
-      @kept += [(person, :tray), (person, prop)]
-      if is_proposal { @engaged_to.push_unique(person) }
-      var incidents: List<Incident> = [:served]
-      if is_proposal { incidents.push(:ring_put_on) }
-      incidents + interruption(pending, person)
+      @kept.push((person, :tray))
+      [Incident.served] + @take_safely(person, prop, :on_tray) + interruption(pending, person)
     }
     some(held) => {
       if held == :violin and @launch(person, :thrown(prop), now) is some(flight) {
         return [Incident.launched(:batted, flight)] + interruption(pending, person)
       }
 
-      blow = @strike(person, prop)
-      blow + @startle(person, now, pending)
+      @hit(person, prop, now, pending)
     }
   }
 }

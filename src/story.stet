@@ -159,13 +159,18 @@ fn prop_of(flight: Flight) -> Prop {
   }
 }
 
+// The Colonel's fall always sets the trolley off, unless a nudge has done so first.
+fn finds_trolley_rolling(fall: Beat) -> Bool {
+  not fall.incidents.any(incident => incident is :launched(:shoved, _))
+}
+
 // The trolley may have been nudged away before the Colonel gets to it.
 fn crash(beat: Beat, earlier: [Beat]) -> Str {
   match beat.flight.target {
     :tank => " and submerges to the spurs"
     :trolley if earlier.any(each => each.flight.cargo == :trolley) =>
       ", which has rebounded just in time to receive him"
-    :trolley if beat.incidents.size == 1 => ", just catching its tail as it leaves"
+    :trolley if finds_trolley_rolling(beat) => ", just catching its tail as it leaves"
     else => " with a noise like a dropped drawer of cutlery"
   }
 }
