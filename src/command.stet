@@ -9,7 +9,7 @@ import ./verdict { Ending }
 pub type Command =
   | look
   | map
-  | step(Direction)
+  | walk(Direction)
   | go(Noun)
   | examine(Noun)
   | turn(Noun, toward: Noun?)
@@ -68,7 +68,7 @@ fn without_leading(words: [Text], word: Str) -> [Text] {
 }
 
 fn parse_go(words: [Text]) -> Command {
-  if words is [word] and direction_for(word) is some(direction) { return :step(direction) }
+  if words is [word] and direction_for(word) is some(direction) { return :walk(direction) }
   :go(parse_noun(without_leading(words, "to"), "go to table nine"))
 }
 
@@ -149,7 +149,7 @@ pub fn parse(line: Str) -> Command {
     "recall" => :recall(parse_ending(lower, verb))
     "clue" => :clue(parse_ending(lower, verb))
     "spoil" => :spoil(parse_ending(lower, verb))
-    _ if rest.is_empty() and direction_for(verb) is some(direction) => :step(direction)
+    _ if rest.is_empty() and direction_for(verb) is some(direction) => :walk(direction)
 
     // A name by itself is examined.
     else => :examine(named_by(words) else fail Confusion.unknown_verb)

@@ -2,8 +2,8 @@
 
 test parse {
   "LOOK"                              => :look
-  "  n "                              => :step(:north)
-  "go west"                           => :step(:west)
+  "  n "                              => :walk(:north)
+  "go west"                           => :walk(:west)
   "walk to table 9"                   => :go(:place(:table_nine))
   "look at the lobster tank."         => :examine(:figure(:tank))
   "x CRÊPE"                           => :examine(:prop(:crepe))

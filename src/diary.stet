@@ -1,11 +1,11 @@
-// The best arrangement that the player has tried for each ending. Only the arrangement is kept, and
-// its stars are worked out afresh, so they can't disagree with what `resume` says.
+// The best arrangement that the player has tried for each ending. Only the arrangement is stored,
+// and its stars are worked out afresh, so they can't disagree with what `resume` says.
 import ./arrangement { Arrangement }
 import ./evening { play }
 import ./verdict { Ending, Goal, ending, stars }
 
 pub type Diary { entries: Map<Ending, Arrangement> }
-  // Each entry is an arrangement that the game allows, and gives the ending that it's kept under.
+  // Each entry is an arrangement that the game allows, and gives the ending that it's listed under.
   claim every reached, entry in @entries { entry.cost() <= 3 and ending(play(entry)) == reached }
 
 Diary is Equal
@@ -37,7 +37,7 @@ pub spec fn Diary.is_no_worse_than(self, earlier: Diary) -> Bool {
 
 // The arrangement's ending has this entry, or one that's at least as good.
 pub spec fn Diary.does_justice_to(self, arrangement: Arrangement) -> Bool {
-  @entry(ending(play(arrangement))) is some(kept) and not is_better(arrangement, kept)
+  @entry(ending(play(arrangement))) is some(best) and not is_better(arrangement, best)
 }
 
 // Of two that are equally good, the earlier one stays.
@@ -49,7 +49,7 @@ pub fn Diary.enter(edit self, arrangement: Arrangement) {
   }
 
   reached = ending(play(arrangement))
-  if @entry(reached) is some(kept) and merit(kept) >= merit(arrangement) { return }
+  if @entry(reached) is some(best) and merit(best) >= merit(arrangement) { return }
   @entries[reached] = arrangement
 }
 

@@ -68,7 +68,7 @@ pub fn play(arrangement: Arrangement) -> Evening uses nothing {
   // What's set off goes where the waiter was told that it would.
   claim every flight: Flight {
     times_launched(flight, result.beats) == 0
-      or reflex(arrangement, flight.source) == flight.route()
+      or reflex(arrangement, flight.source) == flight.needed_reflex()
   }
 
   // Each thing ends in just one place: with one person, or where one incident left it.
@@ -106,8 +106,8 @@ pub fn play(arrangement: Arrangement) -> Evening uses nothing {
     }
 
     invariant every flight: Flight {
-      times_launched(flight, beats) + room.reflexes.count_of(flight.route())
-        <= if reflex(arrangement, flight.source) == flight.route() { 1 } else { 0 }
+      times_launched(flight, beats) + room.reflexes.count_of(flight.needed_reflex())
+        <= if reflex(arrangement, flight.source) == flight.needed_reflex() { 1 } else { 0 }
     }
 
     invariant if beats.last() is some(last) {

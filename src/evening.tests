@@ -49,7 +49,7 @@ test "in every evening, each thing is in just one place, and ends where it was l
     for prop in Prop.all {
       owners = Figure.all.filter(figure => evening.aftermath.has(figure, prop))
       match onlooker.spot(prop) {
-        :held(owner) | :kept(owner) => expect owners == [owner]
+        :held(owner) | :put_by(owner) => expect owners == [owner]
         :landed(_) => expect owners.is_empty()
         :flying => panic("{prop} never came down")
       }

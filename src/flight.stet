@@ -22,7 +22,7 @@ pub spec fn Flight.is_sound(self) -> Bool {
 }
 
 // The reflex that it would take to set this off.
-pub spec fn Flight.route(self) -> Reflex { Reflex { figure: @source, target: @target } }
+pub spec fn Flight.needed_reflex(self) -> Reflex { Reflex { figure: @source, target: @target } }
 
 // Whether something that arrives at `struck` could cut this flight short. Of the things that are
 // thrown, only the one that's passing through midair can be hit.
@@ -72,7 +72,9 @@ pub fn heading(arrangement: Arrangement, figure: Figure) -> Flight? {
   claim if result is some(flight) { arrangement.aim(figure) == flight.target }
 
   claim if result is some(flight) {
-    flight.source == figure and flight.is_sound() and reflex(arrangement, figure) != flight.route()
+    flight.source == figure
+      and flight.is_sound()
+      and reflex(arrangement, figure) != flight.needed_reflex()
   }
 
   claim every prop: Prop {
@@ -151,19 +153,19 @@ pub fn headings(arrangement: Arrangement) -> List<Flight> {
 }
 
 pub fn reflexes(arrangement: Arrangement) -> List<Reflex> {
-  claim every route: Reflex {
-    result.count_of(route) == if reflex(arrangement, route.figure) == route { 1 } else { 0 }
+  claim every each: Reflex {
+    result.count_of(each) == if reflex(arrangement, each.figure) == each { 1 } else { 0 }
   }
 
-  var routes = List<Reflex>()
+  var found = List<Reflex>()
   for at, figure in Figure.all {
-    invariant every route: Reflex {
-      routes.count_of(route)
-        == if Int(route.figure) < at and reflex(arrangement, route.figure) == route { 1 } else { 0 }
+    invariant every each: Reflex {
+      found.count_of(each)
+        == if Int(each.figure) < at and reflex(arrangement, each.figure) == each { 1 } else { 0 }
     }
 
-    if reflex(arrangement, figure) is some(route) { routes.push(route) }
+    if reflex(arrangement, figure) is some(each) { found.push(each) }
   }
 
-  routes
+  found
 }

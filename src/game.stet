@@ -1,4 +1,4 @@
-// A session: where the waiter is, what he has changed, and the reply to each command.
+// A session: where the waiter is, what he has changed, and what each command does to that.
 part obedience
 
 import ./advice
@@ -28,14 +28,14 @@ pub type Game {
   past: List<Arrangement> = [],
 
   // The room that reset goes back to, in place of the room as it was found.
-  kept: Arrangement? = none,
+  kept_room: Arrangement? = none,
   notebook: Notebook,
   pub readonly diary: Diary,
 }
   // The waiter never has more than three adjustments, and can't undo or reset his way to more.
   claim @arrangement.cost() <= 3
   claim every earlier in @past { earlier.cost() <= 3 }
-  claim if @kept is some(room) { room.cost() <= 3 }
+  claim if @kept_room is some(room) { room.cost() <= 3 }
 
 pub data Reply {
   text: Text,
@@ -46,7 +46,7 @@ pub data Reply {
 
 pub fn Game.new(take diary: Diary = Diary()) -> Game {
   claim result.arrangement == Arrangement.as_found() and result.past.is_empty()
-  claim result.kept is none
+  claim result.kept_room is none
 
   Game { arrangement: Arrangement.as_found(), notebook: Notebook(), diary }
 }
@@ -63,7 +63,7 @@ fn Game.visit(edit self, figure: Figure) -> Text {
   "(You thread your way to {@place.title}.)\n"
 }
 
-fn Game.step(edit self, direction: Direction) -> Text {
+fn Game.walk(edit self, direction: Direction) -> Text {
   @place = @place.neighbor(direction) else fail Objection.wall
   @look()
 }
@@ -128,23 +128,23 @@ fn Game.undo(edit self) -> Text {
   "You think better of it. {tally(@arrangement)}"
 }
 
-fn Game.reset_to(self) -> Arrangement { @kept else Arrangement.as_found() }
+fn Game.reset_to(self) -> Arrangement { @kept_room else Arrangement.as_found() }
 
 fn Game.reset(edit self) -> Text {
   room = @reset_to()
   if @arrangement != room { @rearrange(room) }
-  how = if @kept is none { "as you found it, heaven help you" } else { "as you kept it" }
+  how = if @kept_room is none { "as you found it, heaven help you" } else { "as you kept it" }
   "Everything is back {how}. {tally(@arrangement)}"
 }
 
 fn Game.keep(edit self) -> Text {
-  @kept = @arrangement
+  @kept_room = @arrangement
   "You fix the room in your mind. RESET will bring you back to this. {tally(@arrangement)}"
 }
 
 fn Game.forget(edit self) -> Text {
-  if @kept is none { fail Objection.nothing_to_forget }
-  @kept = none
+  if @kept_room is none { fail Objection.nothing_to_forget }
+  @kept_room = none
   "You let it go. RESET will put everything back as you found it."
 }
 
@@ -186,7 +186,7 @@ fn Game.obey(edit self, command: Command) -> Text {
   match command {
     :look => @look()
     :map => scenery.draw_map(@place)
-    :step(direction) => @step(direction)
+    :walk(direction) => @walk(direction)
     :go(noun) => @go(noun)
     :examine(noun) => @examine(noun)
     :turn(noun, toward) => @adjust(plan_turn(@arrangement, noun, toward))

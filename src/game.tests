@@ -7,7 +7,7 @@ import ./transcript { check_transcript }
 
 pub fn with_room(game: Game, room: Arrangement) -> Game { Game { ..game, arrangement: room } }
 
-pub fn with_kept_room(game: Game, room: Arrangement?) -> Game { Game { ..game, kept: room } }
+pub fn with_kept_room(game: Game, room: Arrangement?) -> Game { Game { ..game, kept_room: room } }
 
 pub fn try_command(edit game: Game, command: Command) {
   _ = game.obey(command) catch _ { return }

@@ -26,8 +26,8 @@ spec fn launches_soundly(incidents: [Incident]) -> Bool {
 // Whatever is set off uses up a reflex that points the same way.
 spec fn spends_reflexes(before: [Reflex], incidents: [Incident], after: [Reflex]) -> Bool {
   every flight: Flight {
-    launches_of(flight, incidents) + after.count_of(flight.route())
-      <= before.count_of(flight.route())
+    launches_of(flight, incidents) + after.count_of(flight.needed_reflex())
+      <= before.count_of(flight.needed_reflex())
   }
 }
 
@@ -53,7 +53,7 @@ spec fn throws(prop: Prop, incidents: [Incident]) -> Int {
 
 // How many people have this thing, in their hands or safely put by.
 pub spec fn Room.owners(self, prop: Prop) -> Int {
-  @hands.count(hand => hand.1 == prop) + @kept.count(place => place.1 == prop)
+  @hands.count(hand => hand.1 == prop) + @put_by.count(place => place.1 == prop)
 }
 
 pub spec fn Room.is_holding(self, person: Figure, prop: Prop) -> Bool { @hands.has((person, prop)) }

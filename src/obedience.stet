@@ -17,7 +17,7 @@ spec fn is_remembered(before: Game, after: Game) -> Bool {
 }
 
 spec fn where_reset_leads(game: Game) -> Arrangement {
-  if game.kept is some(room) { room } else { Arrangement.as_found() }
+  if game.kept_room is some(room) { room } else { Arrangement.as_found() }
 }
 
 spec fn moves_only_as_told(before: Game, command: Command, after: Game) -> Bool {
@@ -61,9 +61,9 @@ spec fn keeps_the_diary(before: Game, command: Command, after: Game) -> Bool {
 // Only `keep` and `forget` change what's kept, and they change nothing else, even where he stands.
 spec fn keeps_only_as_told(before: Game, command: Command, after: Game) -> Bool {
   match command {
-    :keep => identical(after, Game { ..before, kept: before.arrangement })
-    :forget => identical(after, Game { ..before, kept: none })
-    else => after.kept == before.kept
+    :keep => identical(after, Game { ..before, kept_room: before.arrangement })
+    :forget => identical(after, Game { ..before, kept_room: none })
+    else => after.kept_room == before.kept_room
   }
 }
 

@@ -6,8 +6,8 @@ import ./evening { Beat }
 import ./flight { Flight, heading }
 import ./room { Impulse, Incident }
 
-// `kept` is put down or put on, and `landed` is out of play where it hit.
-pub type Spot = held(Figure) | flying | kept(Figure) | landed(Figure)
+// `put_by` is put down or put on, and `landed` is out of play where it hit.
+pub type Spot = held(Figure) | flying | put_by(Figure) | landed(Figure)
 
 pub type Onlooker {
   spots: List<Spot> = [],
@@ -71,14 +71,14 @@ fn Onlooker.see(edit self, incident: Incident, beat: Beat) {
     (:launched(impulse, next), _) => @see_launch(impulse, next, beat)
     (:caught, :thrown(prop)) => @see_move(prop, :flying, :held(target))
     (:served, :thrown(prop)) => {
-      @see_move(:tray, :held(target), :kept(target))
-      @see_move(prop, :flying, :kept(target))
+      @see_move(:tray, :held(target), :put_by(target))
+      @see_move(prop, :flying, :put_by(target))
     }
     (:stolen(prop), _) => @see_move(prop, :held(target), :landed(:dog))
-    (:accepted, :offered(token)) => @see_move(token, :held(:edwin), :kept(target))
+    (:accepted, :offered(token)) => @see_move(token, :held(:edwin), :put_by(target))
     (:ring_put_on, _) => {
-      from: Spot = if beat.incidents.has(:served) { :kept(target) } else { :held(target) }
-      @see_move(:ring, from, :kept(target))
+      from: Spot = if beat.incidents.has(:served) { :put_by(target) } else { :held(target) }
+      @see_move(:ring, from, :put_by(target))
     }
     (_, :thrown(prop)) if is_landing(incident) => @see_move(prop, :flying, :landed(target))
     else => {}

@@ -69,7 +69,7 @@ pub type Room {
   pub readonly cake: Cake = :whole,
 
   // What each person has safely put down or put on.
-  kept: List<(Figure, Prop)> = [],
+  put_by: List<(Figure, Prop)> = [],
   pub readonly engaged_to: List<Figure> = [],
 }
   // Only people hold things, and nobody holds two.
@@ -78,9 +78,8 @@ pub type Room {
   claim every each in @reflexes { each.figure != :colonel }
 
 pub fn Room.new(arrangement: Arrangement) -> Room {
-  claim every route: Reflex {
-    result.reflexes.count_of(route)
-      <= if reflex(arrangement, route.figure) == route { 1 } else { 0 }
+  claim every each: Reflex {
+    result.reflexes.count_of(each) <= if reflex(arrangement, each.figure) == each { 1 } else { 0 }
   }
 
   claim every prop: Prop {
@@ -111,7 +110,7 @@ pub fn Room.new(arrangement: Arrangement) -> Room {
 }
 
 pub fn Room.has(self, figure: Figure, prop: Prop) -> Bool {
-  @hands.has((figure, prop)) or @kept.has((figure, prop))
+  @hands.has((figure, prop)) or @put_by.has((figure, prop))
 }
 
 pub fn Room.is_marked(self, figure: Figure) -> Bool {
@@ -225,7 +224,7 @@ fn Room.hit(edit self, person: Figure, prop: Prop, now: Tick, pending: [Flight])
 
 fn Room.engage(edit self, person: Figure, token: Prop) {
   @engaged_to.push_unique(person)
-  @kept.push((person, token))
+  @put_by.push((person, token))
 }
 
 // The two ways for a thing to reach someone safely.
@@ -242,7 +241,7 @@ fn Room.take_safely(edit self, person: Figure, prop: Prop, how: Catch) -> List<I
 
   match how {
     :in_hand => @hands.push((person, prop))
-    :on_tray => @kept.push((person, prop))
+    :on_tray => @put_by.push((person, prop))
   }
 
   []
@@ -272,7 +271,7 @@ fn Room.reach_person(
     none => [Incident.caught] + @take_safely(person, prop, :in_hand)
     some(:tray) => {
       @empty_hands(person)
-      @kept.push((person, :tray))
+      @put_by.push((person, :tray))
       [Incident.served] + @take_safely(person, prop, :on_tray) + interruption(pending, person)
     }
     some(held) => {

@@ -8,7 +8,7 @@ import ./cast { Figure, Prop }
 import ./evening { play }
 import ./verdict { Ending, ending }
 
-// What one command can do.
+// One move of a route. `undo` and `recall` change the room too, but they aren't steps.
 pub type Step = adjust(Adjustment) | reset
 
 pub data Route { first: Step, length: Int }

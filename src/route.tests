@@ -22,7 +22,8 @@ test "a reset is a step to wherever it leads" {
   expect shortest_route(astray, astray, :perfect)?.length == 5
 }
 
-// A plain model, in the ticket's words. These are the rooms that one turn, nudge or swap leads to.
+// A plain model of a step, as README.md defines one. These are the rooms that one turn, nudge or
+// swap leads to.
 fn neighbors(room: Arrangement) -> List<Arrangement> {
   var adjustments = List<Adjustment>()
   for figure in Figure.all {

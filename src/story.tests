@@ -173,9 +173,9 @@ fn accounts_for(words: Str, prop: Prop, now: Spot) -> Bool {
     :landed(_) => words.contains("lifts {prop.title} out of")
 
     // A ring that's accepted is taken to be worn.
-    :kept(_) if prop == :ring =>
+    :put_by(_) if prop == :ring =>
       ["the verb", "to quibble", "and accepts", "puts on the ring"].any(yes => words.contains(yes))
-    :kept(person) => words.contains("sets {prop.title} down beside her")
+    :put_by(person) => words.contains("sets {prop.title} down beside her")
       or words.contains("{prop.title}, which {pronouns(person).they} sets down")
     :held(_) => false
   }
@@ -192,7 +192,7 @@ test "every story says where each thing goes when it leaves someone's hands, and
       let_go = held.filter(prop => onlooker.spot(prop) is not :held(_))
       for prop in let_go { expect accounts_for(words, prop, onlooker.spot(prop)) }
       expect words.count("down beside her") + words.count("sets down")
-        == let_go.count(prop => prop != :ring and onlooker.spot(prop) is :kept(_))
+        == let_go.count(prop => prop != :ring and onlooker.spot(prop) is :put_by(_))
     }
   }
 }
