@@ -1,39 +1,79 @@
 # One Second at Table Nine
 
-Time has stopped in a restaurant, with a tureen in midair, a chair tipping and a ring about to be
-offered. You're the waiter. Walk about, see where things are heading, make up to three adjustments,
-and read what happens when time resumes. Then go back and try for a better evening: there are five
-stars to earn and sixteen endings to find.
+This is a farce that you play at a terminal, one line at a time. Time has stopped in a restaurant, with
+a tureen in midair, a chair tipping and a ring about to be offered. You're the waiter. You walk about,
+see where things are heading, make up to three adjustments, and read what happens when time resumes.
+Then you go back and try for a better evening. There are five stars to earn and sixteen endings to find.
 
-## Playing
+## Building and playing
+The game is written in Stet. From this folder, these commands build it and start it:
 
     stet build
     tmp/main
 
-Type one command on each line. For a first evening, try:
+After the opening, type one command on each line. Here is a first evening, in which you type what
+follows each `>`.
 
-    examine tureen
-    turn cork toward gong
-    swap ring with lobster
-    resume
+```text
+> examine tureen
+Four pints of mock turtle, ordered by table four and until very lately carried
+by you. Not a drop has left it yet.
+The tureen is heading for Beatrice, and will get there in 0.56 seconds. You
+could turn it toward the critic, Aunt Augusta or the Pekingese.
+> turn cork toward colonel
+(You thread your way to the bar.)
+You apply two fingers, as if straightening a fork. The cork is heading for the
+Colonel, and will get there in 0.12 seconds.
+(1 of 3 adjustments used.)
+> resume
+Time resumes, and the cork whistles across to the Colonel and raps him smartly
+behind the ear, which rocks his chair back onto all four legs, by which time
+the tureen completes a stately somersault and descends upon Beatrice and
+empties four pints of mock turtle soup over her new dress, so that she shrieks
+and bowls the bouquet at the Colonel, and before anyone can breathe the
+Pekingese comes in, ears streaming, to land on the critic, lifts the chop out
+of her hand in passing and swallows it whole, and a blink later the bouquet
+sails, moulting, over to the Colonel, who has been under heavier fire than
+this and fields it like a bridesmaid, and now Edwin gets to "Will you" and
+holds out the ring to Beatrice, who looks down at herself and says, "Not now,
+Edwin", and somewhere, in the silence, a teaspoon stops spinning.
 
+~ Not Now, Edwin ~
+He'll ask again on Thursday, somewhere that serves only sandwiches. You're
+dismissed, but with a reference.
+
+1 of 5 stars
+  [ ] Beatrice gets the ring, and has Edwin to herself
+  [ ] The critic gets her soup, and nothing worse
+  [*] The cake survives
+  [ ] Beatrice's new dress survives
+  [ ] Nobody is hurt or left wearing the dinner
+Casualties: Beatrice (soaked).
+
+You shut your eyes and wish, and it's nineteen minutes to nine again, just as
+you arranged it. Adjust something and RESUME, or RESET, or see your ENDINGS.
+(1 of 3 adjustments used.)
+```
+
+### The commands
 | Command | What it does |
 |-|-|
-| `look`, `map`, `north`, `go to the bar` | Look and walk. You also walk to whatever you name |
-| `examine dog`, `x dog` | Says what it is, where it's heading and where it could be turned |
-| `turn cork toward gong`, `turn cork` | Changes where it will go. With no target, tries the next one |
-| `nudge dog`, `nudge dog back` | Makes it arrive sooner or later. A forward nudge sets a still thing off |
-| `swap ring with lobster` | Each takes the other's place and heading |
-| `undo`, `reset` | Takes back the last change, or all of them |
-| `keep` | Remembers the room as it stands, so that `reset` comes back to it |
-| `forget` | Drops the kept room, so that `reset` puts everything back as you found it |
-| `pad` | Lists your adjustments, and the headings of what you've examined |
-| `resume` | Tells the evening, and returns you to the frozen second as you arranged it |
-| `endings` | Lists the sixteen endings by number, with the stars of your diary's entry for each |
-| `recall 11` | Sets the whole room to that ending's entry. It's one change, which `undo` takes back |
-| `clue 11` | Says how many steps the room is from that ending, whether or not you've seen it |
-| `spoil 11` | Says the same, and gives the first step of a shortest route |
-| `hint`, `help`, `quit` | The fifth hint gives a solution away |
+| `look`, `map`, `north`, `go to the bar` | These look around and walk about. You also walk to whatever you name. |
+| `examine dog`, `x dog` | This says what it is, where it's heading and where it could be turned. |
+| `turn cork toward gong`, `turn cork` | This changes where it will go. With no target, it tries the next one. |
+| `nudge dog`, `nudge dog back` | This makes it arrive sooner or later. A forward nudge sets a still thing off. |
+| `swap ring with lobster` | Each takes the other's place and heading. |
+| `undo`, `reset` | These take back the last change, or all of them. |
+| `keep` | This remembers the room as it stands, so that `reset` comes back to it. |
+| `forget` | This drops the kept room, so that `reset` puts everything back as you found it. |
+| `pad` | This lists your adjustments, and the headings of what you've examined. |
+| `resume` | This tells the evening, and returns you to the frozen second as you arranged it. |
+| `endings` | This lists the sixteen endings by number, with the stars of your diary's entry for each. |
+| `recall 11` | This sets the whole room to that ending's entry, and `undo` takes it back. |
+| `clue 11` | This says how many steps the room is from that ending, whether or not you've seen it. |
+| `spoil 11` | This says the same, and gives the first step of a shortest route. |
+| `hint` | This gives the next of five hints. The fifth gives a solution away. |
+| `help`, `quit` | These list the commands, and leave the game. |
 
 People answer to the names that examining them gives, with or without the title, or by the surname
 alone: `Mrs. Thrale`, `Mrs Thrale` or `Thrale`. There are two Miss Larks, so say which.
@@ -41,24 +81,26 @@ alone: `Mrs. Thrale`, `Mrs Thrale` or `Thrale`. There are two Miss Larks, so say
 Empty hands catch things. Someone with full hands is hit, and throws what they were holding, but
 nobody throws twice. The rest is there to be examined.
 
+### Keeping a room
 To try one idea after another on top of a good start, `keep` it. Only a later `keep` replaces the kept
 room, and every run starts with nothing kept. Kept adjustments can be changed or undone, and still
 count toward the three. `undo` doesn't take back a `keep` or a `forget`.
 
-Each `resume` enters its arrangement in your diary. An ending keeps one entry: the most stars, then
-the fewest adjustments, then the earliest.
-
+### Clues and spoilers
 A step is one `turn`, `nudge`, `swap` or `reset` that the game would accept at that point, so no
 route passes through a fourth adjustment. `undo`, `recall`, `keep` and `forget` aren't steps. While a
 room is kept, `reset` is a step to that room, so an ending may be nearer or further than it was.
-`spoil` advises `reset` only when nothing else is as short.
+`spoil` advises `reset` only when nothing else is as short, and it never advises `forget`.
 
-### Keeping the diary
+### The diary
+Each `resume` enters its arrangement in your diary. An ending has one entry, which is the one with the
+most stars, then the fewest adjustments, and then the earliest. To keep the diary between runs, name a
+file for it:
 
     tmp/main --diary evenings
 
-This keeps the diary in that file between runs. Without it, no file is read or written. Only the
-diary is kept, so every run opens with the room as it was found.
+Without that option, no file is read or written. Only the diary is saved, so every run opens with the
+room as it was found.
 - A missing or empty file is an empty diary.
 - An entry is saved at the `resume` that makes it, and an interrupted save never spoils earlier ones.
 - A file that can't be read, isn't a diary or holds an arrangement that the game wouldn't allow is
@@ -71,14 +113,10 @@ diary is kept, so every run opens with the room as it was found.
   unsaved, leaving doesn't touch the file.
 
 ## What's proved
-The proofs are about the room, the diary, its file and the events of an evening. These are only tested,
-for every rule below:
-- that the game doesn't crash;
-- reading your words as a command;
-- putting the answer into words, including the story and the times and counts that you're told;
-- which ending and stars an evening earns.
+`stet prove` proves the rules in this section. They're about the room, the diary, its file and the
+events of an evening. They start from a command once your words have been read as one, and they assume
+that the game doesn't crash. The next section has what they leave out.
 
-The rules:
 - **Only what you name moves.** A turn, nudge or swap either changes nothing, or moves what it names
   as asked and nothing else. To turn or nudge a thing that someone has is to turn or nudge that
   person, and to swap a person is to swap what they have. `undo` takes back the last change that hasn't
@@ -98,32 +136,49 @@ The rules:
   `swap tureen with ring` sends the ring to the critic, but the other way round, Edwin offers her the
   tureen.
 - **The diary keeps your best.** Each entry is within three adjustments and gives the ending that it's
-  kept under, even if it came from a file. After `resume`, that evening's ending has an entry at least
+  listed under, even if it came from a file. After `resume`, that evening's ending has an entry at least
   as good. An entry is only replaced by one with more stars, or as many and fewer adjustments, and no
-  other command changes the diary. Saving it to a file and getting it back are only tested.
+  other command changes the diary.
 - **Leaving loses nothing in silence.** With `--diary`, when the game stops, its diary is one that it
   loaded or saved without a failure, or it has written the warning that entries are lost. That doesn't
-  cover being ended by a signal or a closed pipe. That it only warns after a last try is only tested.
+  cover being ended by a signal or a closed pipe.
 - **The diary's file is read with a limit.** Loading and saving both ask for at most 1,000,000 bytes.
-  That a larger file is refused and left untouched, and that one of just that size opens, is only tested.
 - **A clue is exact, and a spoiler keeps its word.** No route to the ending has fewer steps than the
   one that's found, whether or not a room is kept. The game accepts its first step, and the ending is
   then just one step nearer, until the room gives it. `undo`, `recall` and `forget` aren't steps, so
-  they may get you there sooner. Advising `reset` last and answering within a second are only tested.
+  they may get you there sooner.
 - **Headings come true.** Whatever is moving when time resumes goes the way it faces. Everything that
   moves, then or later, either arrives when it's due or is intercepted, just once. Nothing else
-  arrives. How long each journey takes, nudged or not, is only tested. So are the forecasts that begin
-  with "If": that a fright or a fall does set a still thing off, and toward where you turned it.
-- **An interception has a cause.** Something has arrived first, or in the same instant: at the
-  Colonel to stop his fall, at the dog to stop his leap, in midair to stop what's passing there, or at
-  Edwin or the gong to stop the proposal. Nothing else can be intercepted. That such an arrival does
-  intercept is only tested.
+  arrives.
+- **An interception has a cause.** Whenever there's one, something has arrived first, or in the same
+  instant: at the Colonel to stop his fall, at the dog to stop his leap, in midair to stop what's
+  passing there, or at Edwin or the gong to stop the proposal. Nothing else can be intercepted.
 - **Nothing vanishes or is in two places.** After each arrival, each of the nine small things is in
   just one place: in the air, with one person, or where it came to rest. Nobody has two in their
-  hands. That it's the right person or resting place is only tested.
+  hands.
 - **Events come in time order,** and every evening ends.
 
-## What's tested
+## What's only tested
+Everything in this section rests on tests, which `stet test --thorough --scripts` runs.
+
+These are only tested, for every rule above:
+- The game doesn't crash.
+- Your words are read as the right command.
+- The answer is put into the right words, including the story and the times and counts that you're told.
+- An evening earns the right ending and stars.
+
+These lie close to a rule above, but its proof doesn't cover them:
+- A diary that's saved to a file comes back the same.
+- The warning that entries are lost comes only after a last try at saving them.
+- A file of more than 1,000,000 bytes is refused and left untouched, and one of just that size opens.
+- `spoil` advises `reset` last, and a clue or a spoiler takes under a second.
+- Each journey takes as long as it should, nudged or not.
+- A forecast that begins with "If" comes true: a fright or a fall does set a still thing off, and
+  toward where you turned it.
+- An arrival that could intercept something does intercept it.
+- Each small thing is with the right person, or in the right resting place.
+
+### How it's tested
 The tests play all 77,131 arrangements within the limit, count them a second way, and check that:
 - nothing panics, and each thing moves from where it was last seen and ends where the events left it;
 - nobody throws twice, and of two things that arrive together, the first to set off is first;
@@ -149,11 +204,25 @@ gets there, both with and without a kept room. The reset that a fourth adjustmen
 for every room that can be kept.
 
 ## The code
-In src/, `cast` and `arrangement` are the frozen room, and `flight` works out the headings. `room`
-decides what one arrival does, `evening` runs the arrivals in order and `verdict` scores them.
-`route` searches for the way to an ending. `scenery`, `story`, `report` and `advice` are the prose.
-`command`, `game`, `notebook` and `diary` run a session. Only `main` reads commands or prints, and
-only `diary_file` uses a file. saved/ records that file's layout.
+Everything is in src/, apart from test/run.sh, which plays the built game, and saved/, which records
+the layout of the diary's file. proofs/found/ holds what `stet prove` has saved to be quicker next time.
 
-`obedience` and `ledger` define the terms of the claims on commands and arrivals, and src/proofs/ has
-lemmas. onlooker.tests follows an evening from its events alone, for the tests that play them all.
+- **The frozen room.** `cast` has who and what is there, `place` the floor plan, and `arrangement` the
+  adjustments and which are allowed. `flight` works out the headings.
+- **The evening.** `room` decides what one arrival does, `evening` runs the arrivals in order, and
+  `verdict` scores them. `route` searches for the way to an ending.
+- **A session.** `command` reads a line, with `names` for what everything answers to. `planning` works
+  out which adjustment it asks for, and `game` obeys it. `notebook` has the pad and the hints, and
+  `diary` the best arrangement for each ending.
+- **The prose.** `instructions` has the opening and the help, and `refusals` the words of every refusal.
+  `scenery`, `story`, `report` and `advice` have the longer replies, and share `wording`.
+- **The outside world.** Only `main` reads commands or prints replies. `saving` saves the diary when it
+  has something new and warns if that fails, and only `diary_file` uses a file.
+- **The proofs.** `asking`, `obedience` and `ledger` define the terms of the claims on plans, commands
+  and arrivals. src/proofs/ has lemmas.
+
+A module's tests are in the .tests file of the same name. Two subjects have files of their own,
+kept_room.tests and adjustment_limit.tests. Three files only help the others: helpers.tests makes
+arrangements and games, transcript.tests checks a transcript against the real `main`, and
+onlooker.tests follows an evening from its events alone. main.tests plays the example above, straight
+from this page.

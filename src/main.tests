@@ -1,6 +1,6 @@
 // The terminal: reading lines, prompting, wrapping and the command line.
 import server/scenarios { becomes_true, run_command, start_command }
-import ./transcript { with_game }
+import ./transcript { check_run, with_game }
 
 test "it answers each line, and stops at quit or at the end of the input" with scenarios {
   with_game(() => {
@@ -37,4 +37,12 @@ test "it takes no operands" with scenarios {
     expect run_command("extra").exit_code == 2
     expect run_command("--help").stdout.contains("usage")
   })
+}
+
+const readme: [u8] = embed "../README.md"
+
+test "the example in README.md runs as shown" with scenarios {
+  page = readme.utf8() else panic("it isn't UTF-8")
+  example = page.cut_text("```text\n").1 else panic("it has no example")
+  with_game(() => check_run("", example.cut_text("\n```").0, is_abridged: false))
 }

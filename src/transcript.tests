@@ -23,8 +23,8 @@ fn abridged(reply: Str) -> Text {
   "{ending.cut('\n').0}\n{stars.cut('\n').0}"
 }
 
-// Types the transcript's commands into one run of the game, inside `with_game`.
-pub fn check_run(arguments: Str, transcript: Str) {
+// Types the transcript's commands into one run of the game. It's called inside `with_game`.
+pub fn check_run(arguments: Str, transcript: Str, is_abridged: Bool = true) {
   process = start_command(arguments)
   wait_for_reply()
   var printed = process.stdout(), lines = List<Text>()
@@ -32,7 +32,8 @@ pub fn check_run(arguments: Str, transcript: Str) {
     type_in(process, "{command}\n")
     reply = Text(process.stdout()[printed.size..])
     expect reply.ends_with("\n\n")
-    lines += ["> {command}", abridged(reply.trim_suffix("\n\n"))]
+    words = Text(reply.trim_suffix("\n\n"))
+    lines += ["> {command}", if is_abridged { abridged(words) } else { words }]
     printed += reply
   }
 

@@ -11,7 +11,7 @@ printf 'examine the tureen\n\377\376\nquit\n' | "$PROGRAM" > out
 expect_text 'The tureen is heading for Beatrice, and will get there in 0.56 seconds.'
 expect_text 'not among your duties'
 
-# The game in README.md.
+# A short game, through to its stars.
 printf '%s\n' 'examine tureen' 'turn cork toward gong' 'swap ring with lobster' resume | "$PROGRAM" > out
 expect_text 'which says BONG'
 expect_text 'of 5 stars'
